@@ -1,0 +1,103 @@
+// Times in whole minutes, and the zones that relate a wall clock to the common clock.
+import time
+
+pub const minutes_per_hour = 60
+pub const minutes_per_day = 24 * minutes_per_hour
+
+// A minute on the common clock, counted from 1970-01-01 00:00 UTC.
+pub type Instant = Int
+
+// What a wall clock shows, counted in minutes from its own 1970-01-01 00:00.
+pub type WallTime = Int
+
+// How many minutes a wall clock is ahead of UTC.
+pub type Offset = Int where -minutes_per_day < it < minutes_per_day
+
+// From `at` onward, the zone has this offset.
+pub data Change { at: Instant, offset: Offset }
+
+pub type Zone {
+  pub readonly name: Text,
+  pub readonly first_offset: Offset,
+  pub readonly changes: List<Change>,
+  offsets: List<Offset>,  // Each offset that the zone ever has, once.
+}
+  claim every j in 0..@changes.size {
+    every i in 0..j { @changes[i].at < @changes[j].at }
+  }
+  claim @offsets.has(@first_offset)
+  claim every change in @changes { @offsets.has(change.offset) }
+  claim every j in 0..@offsets.size {
+    every i in 0..j { @offsets[i] != @offsets[j] }
+  }
+
+pub fn Zone.new(name: Str, offset: Offset) -> Zone {
+  Zone { name, first_offset: offset, changes: [], offsets: [offset] }
+}
+
+// Changes to `offset` when the clock reaches `wall_time`. Returns false, and changes nothing,
+// unless that's later than the last change.
+pub fn Zone.add_change(edit self, wall_time: WallTime, offset: Offset) -> Bool {
+  last = @changes.last()
+  at = wall_time - (last?.offset else @first_offset)
+  if last is some(previous) and previous.at >= at { return false }
+  @changes.push(Change { at, offset })
+  if not @offsets.has(offset) { @offsets.push(offset) }
+  true
+}
+
+pub fn Zone.offset_at(self, instant: Instant) -> Offset {
+  // It's the offset of the latest change so far, or the first offset if there has been none.
+  claim if @changes.all(change => instant < change.at) { result == @first_offset }
+  claim every i in 0..@changes.size {
+    if @changes[i].at <= instant and (i + 1 == @changes.size or instant < @changes[i + 1].at) {
+      result == @changes[i].offset
+    }
+  }
+
+  passed = @changes.partition_point(change => change.at <= instant)
+  if passed == 0 { @first_offset } else { @changes[passed - 1].offset }
+}
+
+pub fn Zone.wall_time(self, instant: Instant) -> WallTime { instant + @offset_at(instant) }
+
+// Returns each instant at which the clock shows `wall_time`, in no particular order. A skipped time
+// has none, and a repeated time has more than one.
+pub fn Zone.instants(self, wall_time: WallTime) -> List<Instant> {
+  claim every instant: Int {
+    result.has(instant) == (instant + @offset_at(instant) == wall_time)
+  }
+
+  claim every j in 0..result.size {
+    every i in 0..j { result[i] != result[j] }
+  }
+
+  var found = List<Instant>()
+  for index, offset in @offsets {
+    invariant every instant: Int {
+      found.has(instant)
+        == (instant + @offset_at(instant) == wall_time
+          and @offsets[..index].has(wall_time - instant))
+    }
+
+    if @offset_at(wall_time - offset) == offset { found.push(wall_time - offset) }
+  }
+
+  found
+}
+
+// Returns the first instant at which the clock shows `wall_time` or jumps over it.
+pub fn Zone.reaches(self, wall_time: WallTime) -> Instant {
+  var candidates = @instants(wall_time)
+  if @changes.first_where(change => change.at + change.offset > wall_time) is some(jump) {
+    candidates.push(jump.at)
+  }
+
+  candidates.min() else panic("only a change can skip a time")
+}
+
+pub fn midnight(date: time.Date) -> WallTime { date.day_number() * minutes_per_day }
+
+pub fn date_of(wall_time: WallTime) -> time.Date {
+  time.Date.from_day_number(wall_time.floor_div(minutes_per_day))
+}
