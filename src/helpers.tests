@@ -14,3 +14,7 @@ pub fn london() -> Zone {
   _ = zone.add_change(at("2027-10-31 02:00"), 0)
   zone
 }
+
+pub fn dates(first: Str, last: Str) -> List<time.Date> { date(first).through(date(last)) }
+
+pub fn date(text: Str) -> time.Date { time.Date.parse(text) else panic("not a date: {text}") }

@@ -1,0 +1,203 @@
+// Calendar expressions, written as cron's five fields. lib/zone reads these too, but it doesn't
+// show the fields, and so can't say which days an expression names that a month lacks.
+import time
+import ./clock { WallTime }
+
+pub type Calendar {
+  pub readonly times: List<Int>,  // The minutes after midnight at which it's due, in order.
+  months: List<Span>,
+  days: List<DayRule>,
+  weekdays: List<WeekdayRule>,
+  // As in cron, if neither the day nor the weekday begins with *, a date can match either one.
+  matches_either: Bool,
+}
+
+// Every `step`th value from `first` up to `last`.
+type Span { first: Int, last: Int, step: Int }
+
+type DayRule = among(Span) | last_day | last_working_day
+
+// Sunday is 0 here, though a Span can also reach it as 7.
+type WeekdayRule = among(Span) | last(weekday: Int) | nth(weekday: Int, week: Int)
+
+// A day that an expression names and that only some months have.
+pub type MissingDay = numbered(Int) | fifth(weekday: Int)
+
+pub data InvalidCalendar { reason: Text }
+
+table Field | low: Int | high: Int | hint: Str {
+  minute    | 0        | 59        | "0 to 59"
+  hour      | 0        | 23        | "0 to 23"
+  day       | 1        | 31        | "1 to 31, L or LW"
+  month     | 1        | 12        | "1 to 12, or jan to dec"
+  weekday   | 0        | 7         | "0 to 7, sun to sat, or a form such as friL or fri#2"
+}
+
+pub const weekday_names: [Str; 7] = [
+  "Sunday", "Monday", "Tuesday", "Wednesday", "Thursday", "Friday", "Saturday",
+]
+
+table expand_shorthand(expression: Str) -> Str {
+  "@hourly"                => "0 * * * *"
+  "@daily" or "@midnight"  => "0 0 * * *"
+  "@weekly"                => "0 0 * * 0"
+  "@monthly"               => "0 0 1 * *"
+  "@yearly" or "@annually" => "0 0 1 1 *"
+  else                     => expression
+}
+
+pub fn Calendar.parse(expression: Str) -> Calendar {
+  [minutes, hours, days, months, weekdays] = expand_shorthand(expression).words().list()
+    else fail InvalidCalendar {
+      reason: "expected five fields: minute, hour, day, month and weekday",
+    }
+
+  minute_spans = minutes.split(',').map(item => Field.minute.parse_span(item))
+  hour_spans = hours.split(',').map(item => Field.hour.parse_span(item))
+  var times = List<Int>()
+  for minute in 0..clock.minutes_per_day {
+    if covers(hour_spans, minute / 60) and covers(minute_spans, minute % 60) { times.push(minute) }
+  }
+
+  Calendar {
+    times,
+    days: days.split(',').map(parse_day_rule),
+    months: months.split(',').map(item => Field.month.parse_span(item)),
+    weekdays: weekdays.split(',').map(parse_weekday_rule),
+    matches_either: not days.starts_with("*") and not weekdays.starts_with("*"),
+  }
+}
+
+fn parse_day_rule(item: Str) -> DayRule {
+  match item.upper_ascii() {
+    "L" => :last_day
+    "LW" => :last_working_day
+    else => :among(Field.day.parse_span(item))
+  }
+}
+
+fn parse_weekday_rule(item: Str) -> WeekdayRule {
+  if item.cut('#') is (name, some(digits)) {
+    some(week) = digits.parse_digits(10) else fail InvalidCalendar { reason: week_hint }
+    if not 1 <= week <= 5 { fail InvalidCalendar { reason: week_hint } }
+    return :nth(Field.weekday.parse_value(name) % 7, week)
+  }
+
+  if (item.strip_suffix("L") else item.strip_suffix("l")) is some(name) {
+    return :last(Field.weekday.parse_value(name) % 7)
+  }
+
+  :among(Field.weekday.parse_span(item))
+}
+
+const week_hint: Str = "the week after # has to be 1 to 5"
+
+// Reads *, N or A-B, each of which may end with /STEP.
+fn Field.parse_span(self, item: Str) -> Span {
+  (range, step_digits) = item.cut('/')
+  step = (step_digits else "1").parse_digits(10) else fail @invalid_step(item)
+  if not 1 <= step <= @high { fail @invalid_step(item) }
+  if range == "*" { return Span { first: @low, last: @high, step } }
+
+  (first_text, last_text) = range.cut('-')
+  first = @parse_value(first_text)
+  var last = if step_digits is none { first } else { @high }
+  if last_text is some(text) { last = @parse_value(text) }
+  if self is :weekday and last == 0 and first > 0 { last = 7 }  // As in fri-sun.
+  if last < first {
+    fail InvalidCalendar { reason: "the range '{range}' runs backward" }
+  }
+
+  Span { first, last, step }
+}
+
+fn Field.invalid_step(self, item: Str) -> InvalidCalendar {
+  InvalidCalendar { reason: "the step in '{item}' has to be 1 to {@high}" }
+}
+
+fn Field.parse_value(self, text: Str) -> Int {
+  position = match self {
+    :month => find_name(time.month_names, text)
+    :weekday => find_name(weekday_names, text)
+    :minute | :hour | :day => none
+  }
+
+  if position is some(index) { return @low + index }
+  if text.parse_digits(10) is some(value) and @low <= value <= @high { return value }
+  fail InvalidCalendar { reason: "'{text}' isn't a valid {@name}: expected {@hint}" }
+}
+
+fn find_name(names: [Str], text: Str) -> Int? {
+  names.find_where(name => name.first_bytes(3).equals_no_case_ascii(text))
+}
+
+fn Span.has(self, value: Int) -> Bool { @first <= value <= @last and (value - @first) % @step == 0 }
+
+fn covers(spans: [Span], value: Int) -> Bool { spans.any(span => span.has(value)) }
+
+fn days_left_in_month(date: time.Date) -> Int {
+  time.days_in_month(date.year, date.month) - date.day
+}
+
+fn DayRule.matches(self, date: time.Date) -> Bool {
+  match self {
+    :among(span) => span.has(date.day)
+    :last_day => days_left_in_month(date) == 0
+    :last_working_day => match date.weekday() {
+      1..=4 => days_left_in_month(date) == 0
+      5 => days_left_in_month(date) <= 2
+      else => false
+    }
+  }
+}
+
+fn WeekdayRule.matches(self, date: time.Date) -> Bool {
+  today = date.weekday() % 7
+  match self {
+    :among(span) => span.has(today) or span.has(date.weekday())
+    :last(weekday) => weekday == today and days_left_in_month(date) < 7
+    :nth(weekday, week) => weekday == today and date.day.ceil_div(7) == week
+  }
+}
+
+fn Calendar.is_due_on(self, date: time.Date) -> Bool {
+  day_matches = @days.any(rule => rule.matches(date))
+  weekday_matches = @weekdays.any(rule => rule.matches(date))
+  covers(@months, date.month)
+    and if @matches_either {
+      day_matches or weekday_matches
+    } else {
+      day_matches and weekday_matches
+    }
+}
+
+// Returns each wall time at which it's due on these dates.
+pub fn Calendar.due_times(self, dates: [time.Date]) -> List<WallTime> {
+  dates.filter(date => @is_due_on(date)).flat_map(date => @times_on(date))
+}
+
+pub fn Calendar.times_on(self, date: time.Date) -> List<WallTime> {
+  midnight = clock.midnight(date)
+  @times.map(minute => midnight + minute)
+}
+
+// Returns the days that the expression asks for in this month, and that the month doesn't have. A
+// range counts only if the month lacks all of it, since 1-31 just means every day.
+pub fn Calendar.missing_days(self, month: time.YearMonth) -> List<MissingDay> {
+  var missing = List<MissingDay>()
+  if not covers(@months, month.month) { return missing }
+  dates = month.first_day().through(month.last_day())
+  for rule in @days {
+    if rule is :among(span) and span.first > dates.size {
+      missing.push_unique(:numbered(span.first))
+    }
+  }
+
+  for rule in @weekdays {
+    if rule is :nth(weekday, _) and not dates.any(date => rule.matches(date)) {
+      missing.push_unique(:fifth(weekday))
+    }
+  }
+
+  missing
+}

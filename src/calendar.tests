@@ -1,0 +1,84 @@
+import zone
+import ./helpers { at, date, dates }
+
+fn due_dates(expression: Str, first: Str, last: Str) -> Text {
+  Calendar.parse(expression)
+    .due_times(dates(first, last))
+    .map(due => "{clock.date_of(due)}")
+    .join(" ")
+}
+
+fn missing(expression: Str, day_in_month: Str) -> List<MissingDay> {
+  Calendar.parse(expression).missing_days(date(day_in_month).year_month())
+}
+
+test "agrees with the library's cron" {
+  expression = each(
+    "@daily",
+    "@weekly",
+    "@monthly",
+    "@yearly",
+    "@hourly",
+    "*/25 9-17/4 * * mon-fri",
+    "5,10-12 3 1,15 * *",
+    "7/20 23 31 JAN-jun/2 *",
+    "0 0 L * *",
+    "0 0 29 2 *",
+    "0 6 13 * 5",
+    "0 6 */2 * 1",
+    "0 6 1-7 * */2",
+    "0 6 * * 7",
+    "0 6 * * 0",
+    "0 6 * * 5-7",
+    "0 6 * * mon/2",
+    "0 6 * * 5L",
+    "0 6 * * 0#5",
+    "0 6 * * 2#1",
+  )
+  reference = zone.parse_cron(expression)
+  var expected = List<Int>(), now = Moment.from_seconds(at("2026-12-31 23:59") * 60)
+  while reference.next(zone.Zone.new_utc(), now) is some(next)
+      and next.seconds() / 60 < at("2029-01-01 00:00") {
+    expected.push(next.seconds() / 60)
+    now = next
+  }
+
+  expect Calendar.parse(expression).due_times(dates("2027-01-01", "2028-12-31")) == expected
+}
+
+// These months end on a Sunday, a Sunday, a Wednesday, a Friday, a Monday, a Wednesday and a
+// Saturday.
+expect due_dates("0 0 LW * *", "2027-01-01", "2027-07-31")
+  == "2027-01-29 2027-02-26 2027-03-31 2027-04-30 2027-05-31 2027-06-30 2027-07-30"
+
+expect due_dates("0 0 * * fri-sun", "2027-01-04", "2027-01-11")
+  == "2027-01-08 2027-01-09 2027-01-10"
+
+expect due_dates("0 0 * * sunL,mon#1", "2027-01-01", "2027-01-31") == "2027-01-04 2027-01-31"
+
+test "a day is missing only where the expression asks for it" {
+  expect missing("0 0 31 * *", "2027-04-01") == [:numbered(31)]
+  expect missing("0 0 15,29,30,30-31 * *", "2027-02-01") == [:numbered(29), :numbered(30)]
+  expect missing("0 0 29 * *", "2028-02-01").is_empty()
+  expect missing("0 0 31 1,3 *", "2027-02-01").is_empty()
+  expect missing("0 0 {each("*", "*/2", "1-31", "28-31", "L", "LW")} * *", "2027-02-01").is_empty()
+  expect missing("0 0 * * fri#5", "2027-01-01").is_empty()
+  expect missing("0 0 * * fri#4,fri#5", "2027-02-01") == [:fifth(5)]
+}
+
+test "a mistake is refused with its reason" {
+  (expression, reason) = each(
+    ("0 0 * *", "expected five fields: minute, hour, day, month and weekday"),
+    ("0 0 0 * * *", "expected five fields: minute, hour, day, month and weekday"),
+    ("60 0 * * *", "'60' isn't a valid minute: expected 0 to 59"),
+    ("0, 0 * * *", "'' isn't a valid minute: expected 0 to 59"),
+    ("0 24 * * *", "'24' isn't a valid hour: expected 0 to 23"),
+    ("0 0 0 * *", "'0' isn't a valid day: expected 1 to 31, L or LW"),
+    ("0 0 * mon *", "'mon' isn't a valid month: expected 1 to 12, or jan to dec"),
+    ("0 22-2 * * *", "the range '22-2' runs backward"),
+    ("*/0 0 * * *", "the step in '*/0' has to be 1 to 59"),
+    ("*/90 0 * * *", "the step in '*/90' has to be 1 to 59"),
+    ("0 0 * * fri#6", "the week after # has to be 1 to 5"),
+  )
+  expect Calendar.parse(expression) fails InvalidCalendar { reason }
+}
