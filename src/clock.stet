@@ -4,6 +4,13 @@ import time
 pub const minutes_per_hour = 60
 pub const minutes_per_day = 24 * minutes_per_hour
 
+// The units in which a length of time is written, largest first.
+pub table Unit | symbol: Str | minutes: Int {
+  day          | "d"         | minutes_per_day
+  hour         | "h"         | minutes_per_hour
+  minute       | "m"         | 1
+}
+
 // A minute on the common clock, counted from 1970-01-01 00:00 UTC.
 pub type Instant = Int
 
@@ -35,12 +42,13 @@ pub fn Zone.new(name: Str, offset: Offset) -> Zone {
   Zone { name, first_offset: offset, changes: [], offsets: [offset] }
 }
 
+pub fn Zone.last_offset(self) -> Offset { @changes.last()?.offset else @first_offset }
+
 // Changes to `offset` when the clock reaches `wall_time`. Returns false, and changes nothing,
 // unless that's later than the last change.
 pub fn Zone.add_change(edit self, wall_time: WallTime, offset: Offset) -> Bool {
-  last = @changes.last()
-  at = wall_time - (last?.offset else @first_offset)
-  if last is some(previous) and previous.at >= at { return false }
+  at = wall_time - @last_offset()
+  if @changes.last() is some(previous) and previous.at >= at { return false }
   @changes.push(Change { at, offset })
   if not @offsets.has(offset) { @offsets.push(offset) }
   true

@@ -1,0 +1,38 @@
+// What the consultant supplies: the year to check, the zones and the jobs.
+import time
+import ./calendar { Calendar }
+import ./clock { Zone }
+
+// A year is checked, so nothing longer than a year can be judged.
+pub const max_minutes = 366 * clock.minutes_per_day
+
+pub type Minutes = Int where 1 <= it <= max_minutes
+
+// How long a run can take.
+pub data Durations { shortest: Minutes, longest: Minutes } where shortest <= longest
+
+// The dates to check, both included. Each job reads them on its own zone's calendar.
+pub data Period { first: time.Date, last: time.Date }
+
+pub type ZoneId = index of Plan.zones
+pub type JobId = index of Plan.jobs
+
+pub data Plan { period: Period, zones: List<Zone>, jobs: List<Job> }
+
+pub data Job {
+  name: Text,
+  calendar: Calendar,
+  zone: ZoneId,
+  takes: Durations,
+  if_skipped: IfSkipped = :drop,
+  if_repeated: IfRepeated = :twice,
+}
+
+// What the job's scheduler does about a run that's due at a skipped time. `late` starts it as soon
+// as the clocks have jumped.
+pub type IfSkipped = drop | late
+
+// What it does about a run that's due at a repeated time. `once` starts it the first time only.
+pub type IfRepeated = twice | once
+
+pub fn Plan.zone_of(self, job: JobId) -> read Zone { @zones[@jobs[job].zone] }

@@ -1,0 +1,94 @@
+import ./helpers { date, london }
+
+const sample: Str = """
+  year 2027  # a comment
+  job export
+    at 30 1 * * fri#2
+    in London
+    takes 20m to 1h30m
+    if-skipped late
+    if-repeated once
+
+  zone London
+    offset +00:00
+    change 2027-03-28 01:00 to +01:00
+    change 2027-10-31 02:00 to +00:00
+  """
+
+test "reads every setting, whatever the line endings" {
+  read = parse(each(copy sample, "\u{feff}" + sample.replace("\n", "\r\n")))
+  expect read.period == Period { first: date("2027-01-01"), last: date("2027-12-31") }
+  expect read.zones.map(zone => zone.name) == ["UTC", "London"]
+  expect read.zones[1].changes == london().changes
+  [job] = read.jobs else panic("there's one job")
+  expect job.name == "export" and Int(job.zone) == 1 and job.calendar.times == [90]
+  expect job.takes == Durations { shortest: 20, longest: 90 }
+  expect job.if_skipped == :late and job.if_repeated == :once
+}
+
+test "a year can start on any date" {
+  (first, last) =
+    each(("2027-04-06", "2028-04-05"), ("2028-02-29", "2029-02-28"), ("2027-03-01", "2028-02-29"))
+  expect parse(sample.replace("year 2027", "year from {first}")).period.last == date(last)
+}
+
+test "a change can be at the end of a day, and to an offset that isn't whole hours" {
+  zone = parse(sample.replace("02:00 to +00:00", "24:00 to -03:30")).zones[1]
+  expect zone.changes[1] == clock.Change { at: helpers.at("2027-10-31 23:00"), offset: -210 }
+}
+
+test "a duration is in whole minutes, from one minute to a year" {
+  line = Line { number: 1, keyword: "takes", values: [] }
+  expect parse_minutes(line, "1d2h3m") == 1563 and parse_minutes(line, "366d") == 527_040
+  bad = each("0m", "5", "30s", "1.5h", "-5m", "m", "5m1h", "1h1h", "366d1m", "9223372036854775807d")
+  expect parse_minutes(line, bad) fails Mistake { line_number: some(1), .. }
+}
+
+test "a mistake is refused with its line" {
+  (good, bad, line_number, reason) = each(
+    ("year 2027", "yaer 2027", 1, "expected 'year', 'zone' or 'job', but found 'yaer'"),
+    ("year 2027", "year 27", 1, "expected a line like 'year 2027' or 'year from 2027-04-01'"),
+    ("year 2027", "year 9999", 1, "the year has to be from 3 to 9997"),
+    ("year 2027", "year 2027\nyear 2028", 2, "'year' is given twice"),
+    ("year 2027", "year 2027\nin UTC", 2, "'in' isn't a setting of a year"),
+    ("job export", "job big export", 2, "a job needs a one-word name"),
+    ("job export", "job ex\u{1b}port", 2, "the line has a control character"),
+    (
+      "job export",
+      "job export\nat @daily\nin UTC\ntakes 1m\njob export",
+      6,
+      "there's already a job named export",
+    ),
+    ("in London", "", 2, "job export has no 'in' line"),
+    ("in London", "in Paris", 4, "there's no 'zone Paris' in the file"),
+    ("in London", "in London\nin UTC", 5, "'in' is given twice"),
+    ("30 1", "30 25", 3, "'25' isn't a valid hour: expected 0 to 23"),
+    ("20m to 1h30m", "2h to 1h", 5, "the shortest duration has to come first"),
+    ("20m to 1h30m", "20m 30m", 5, "expected a line like 'takes 20m to 1h30m'"),
+    ("late", "soon", 6, "expected 'drop' or 'late'"),
+    ("once", "", 7, "expected 'twice' or 'once'"),
+    ("zone London", "zone UTC", 9, "there's already a zone named UTC"),
+    (
+      "offset +00:00",
+      "offset +24:00",
+      10,
+      "'+24:00' isn't an offset from UTC like +01:00 or -05:00",
+    ),
+    (
+      "change 2027-03",
+      "chnage 2027-03",
+      11,
+      "'chnage' isn't a setting of a zone (it has offset, change)",
+    ),
+    ("03-28", "02-29", 11, "'2027-02-29' isn't a date like 2027-03-14"),
+    ("01:00 to", "01:60 to", 11, "'01:60' isn't a time from 00:00 to 24:00"),
+    ("to +01:00", "to 02:00", 11, "'02:00' isn't an offset from UTC like +01:00 or -05:00"),
+    ("to +01:00", "to +00:00", 11, "the offset is +00:00 already"),
+    ("10-31", "01-31", 12, "a change has to be later than the one before it"),
+  )
+  expect parse(sample.replace(good, bad)) fails Mistake { line_number, reason }
+}
+
+expect parse("") fails Mistake { line_number: none, reason: "a line like 'year 2027' is missing" }
+expect parse("year 2027") fails Mistake { line_number: none, reason: "there are no jobs to check" }
+expect parse([10, 255]) fails Mistake { line_number: some(2), reason: "the line isn't UTF-8" }
