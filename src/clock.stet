@@ -69,12 +69,14 @@ pub fn Zone.offset_at(self, instant: Instant) -> Offset {
 
 pub fn Zone.wall_time(self, instant: Instant) -> WallTime { instant + @offset_at(instant) }
 
+pub spec fn Zone.shows(self, instant: Instant, wall_time: WallTime) -> Bool {
+  instant + @offset_at(instant) == wall_time
+}
+
 // Returns each instant at which the clock shows `wall_time`, in no particular order. A skipped time
 // has none, and a repeated time has more than one.
 pub fn Zone.instants(self, wall_time: WallTime) -> List<Instant> {
-  claim every instant: Int {
-    result.has(instant) == (instant + @offset_at(instant) == wall_time)
-  }
+  claim every instant: Int { result.has(instant) == @shows(instant, wall_time) }
 
   claim every j in 0..result.size {
     every i in 0..j { result[i] != result[j] }
@@ -84,8 +86,7 @@ pub fn Zone.instants(self, wall_time: WallTime) -> List<Instant> {
   for index, offset in @offsets {
     invariant every instant: Int {
       found.has(instant)
-        == (instant + @offset_at(instant) == wall_time
-          and @offsets[..index].has(wall_time - instant))
+        == (@shows(instant, wall_time) and @offsets[..index].has(wall_time - instant))
     }
 
     if @offset_at(wall_time - offset) == offset { found.push(wall_time - offset) }

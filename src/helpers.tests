@@ -1,6 +1,8 @@
 // Helpers that several modules' tests share.
 import time
 import ./clock { Zone }
+import ./plan
+import ./plan_file
 
 // Reads a time such as "2027-03-28 01:30", as minutes on whichever clock the caller means.
 pub fn at(text: Str) -> Int {
@@ -18,3 +20,24 @@ pub fn london() -> Zone {
 pub fn dates(first: Str, last: Str) -> List<time.Date> { date(first).through(date(last)) }
 
 pub fn date(text: Str) -> time.Date { time.Date.parse(text) else panic("not a date: {text}") }
+
+// Reads these jobs as a plan for 2027 that has the zones London and New_York. A semicolon stands
+// for a line break.
+pub fn plan_with(jobs: Str) -> plan.Plan {
+  plan_file.parse(schedule_with(jobs)) catch e { panic("{e.reason}") }
+}
+
+pub fn schedule_with(jobs: Str) -> Text {
+  """
+    year 2027
+    zone London
+      offset +00:00
+      change 2027-03-28 01:00 to +01:00
+      change 2027-10-31 02:00 to +00:00
+    zone New_York
+      offset -05:00
+      change 2027-03-14 02:00 to -04:00
+      change 2027-11-07 02:00 to -05:00
+    {jobs.replace(";", "\n")}
+    """
+}
