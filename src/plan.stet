@@ -36,3 +36,6 @@ pub type IfSkipped = drop | late
 pub type IfRepeated = twice | once
 
 pub fn Plan.zone_of(self, job: JobId) -> read Zone { @zones[@jobs[job].zone] }
+
+// The most minutes for which a run can matter after it starts.
+pub fn Plan.longest_reach(self) -> Int { @jobs.map(job => job.takes.longest).max() else 0 }

@@ -1,0 +1,82 @@
+// Expands each job's calendar into the instants at which its runs start.
+import time
+import ./clock { Instant, WallTime, Zone }
+import ./plan { Job, Period, Plan }
+
+// `starts` also covers some time on each side of the checked year, since a run from December may
+// still be going in January. The year itself is from `year_start` up to `year_end`.
+pub type Timetable {
+  pub readonly starts: List<Instant>,
+  pub readonly year_start: Instant,
+  pub readonly year_end: Instant,
+}
+  claim is_ascending(@starts)
+
+pub spec fn is_ascending(instants: [Instant]) -> Bool {
+  every j in 0..instants.size {
+    every i in 0..j { instants[i] < instants[j] }
+  }
+}
+
+// Two zones' clocks are always less than this many days apart.
+const max_days_apart = 2
+
+pub fn Timetable.new(schedule: Plan, job: Job) -> Timetable {
+  zone = schedule.zones[job.zone]
+  due = job.calendar.due_times(dates_around(schedule.period, schedule.longest_reach()))
+  Timetable {
+    starts: start_instants(job, zone, due),
+    year_start: zone.reaches(clock.midnight(schedule.period.first)),
+    year_end: zone.reaches(clock.midnight(schedule.period.last) + clock.minutes_per_day),
+  }
+}
+
+// Returns the dates that cover the period in any zone, and `reach` minutes before it.
+fn dates_around(period: Period, reach: Int) -> List<time.Date> {
+  first = period.first.day_number() - reach.ceil_div(clock.minutes_per_day) - max_days_apart
+  last = period.last.day_number() + max_days_apart
+  time.Date.from_day_number(first).through(time.Date.from_day_number(last))
+}
+
+// Runs that fall in the same minute, as late ones do after a jump, are one run.
+fn start_instants(job: Job, zone: Zone, due: [WallTime]) -> List<Instant> {
+  claim is_ascending(result)
+
+  // A job that follows the wall clock starts at just those instants when its clock shows a due
+  // time.
+  claim if job.if_skipped is :drop and job.if_repeated is :twice {
+    every instant: Instant {
+      result.has(instant) == due.has(instant + zone.offset_at(instant))
+    }
+  }
+
+  var starts = List<Instant>()
+  for wall_time in due {
+    shown = zone.instants(wall_time)
+    match shown.min() {
+      none => if job.if_skipped is :late { starts.push(zone.reaches(wall_time)) }
+      some(first) => if job.if_repeated is :once {
+        starts.push(first)
+      } else {
+        starts.extend(shown)
+      }
+    }
+  }
+
+  starts.sort()
+  starts.dedup()
+  starts
+}
+
+pub fn Timetable.starts_between(self, from: Instant, until: Instant) -> [Instant] {
+  claim is_ascending(result)
+  claim every instant: Instant {
+    result.has(instant) == (@starts.has(instant) and from <= instant < until)
+  }
+
+  first = @starts.partition_point(start => start < from)
+  end = @starts.partition_point(start => start < until)
+  if first < end { @starts[first..end] } else { [] }
+}
+
+pub fn Timetable.starts_in_year(self) -> [Instant] { @starts_between(@year_start, @year_end) }

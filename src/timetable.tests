@@ -1,0 +1,50 @@
+import ./helpers { at, plan_with }
+import ./plan_file
+
+fn timetable(settings: Str) -> Timetable {
+  schedule = plan_with("job a; {settings}")
+  Timetable.new(schedule, schedule.jobs[0])
+}
+
+// Returns the starts on this UTC date, as minutes after midnight.
+fn starts_on(date: Str, settings: Str) -> List<Int> {
+  midnight = at("{date} 00:00")
+  timetable("takes 1m; {settings}")
+    .starts_between(midnight, midnight + 1440)
+    .map(start => start - midnight)
+}
+
+test "a run moves on the common clock when its zone's clocks change" {
+  expect starts_on("2027-03-13", "at 0 9 * * *; in New_York") == [14 * 60]
+  expect starts_on("2027-03-14", "at 0 9 * * *; in New_York") == [13 * 60]
+}
+
+test "a skipped run is dropped, or starts at the jump" {
+  expect starts_on("2027-03-28", "at 30 1 * * *; in London").is_empty()
+  expect starts_on("2027-03-28", "at 30 1 * * *; in London; if-skipped late") == [60]
+}
+
+test "late runs and one that's due at the jump are a single run" {
+  expect starts_on("2027-03-28", "at 0,30 1,2 * * *; in London; if-skipped late") == [60, 90]
+}
+
+test "a repeated run starts twice, or only the first time" {
+  expect starts_on("2027-10-31", "at 15,45 1 * * *; in London") == [15, 45, 75, 105]
+  expect starts_on("2027-10-31", "at 15,45 1 * * *; in London; if-repeated once") == [15, 45]
+}
+
+test "the year is the one on the job's own calendar" {
+  starts = copy timetable("at 0 23 * * *; in New_York; takes 1m").starts_in_year()
+  expect starts.size == 365
+  expect starts.first() == at("2027-01-02 04:00") and starts.last() == at("2028-01-01 04:00")
+}
+
+test "a run from the year before is kept if it may still be going" {
+  expect timetable("at 0 0 1 12 *; in UTC; takes 1d to 40d").starts.has(at("2026-12-01 00:00"))
+}
+
+test "the first and last years that a file can name have room on both sides" {
+  year = each("0003", "from 9997-12-31")
+  schedule = plan_file.parse("year {year}\njob a\nat 0 0 1 6 *\nin UTC\ntakes 366d")
+  expect Timetable.new(schedule, schedule.jobs[0]).starts_in_year().size == 1
+}
