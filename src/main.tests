@@ -56,6 +56,34 @@ test "reports what happens to skipped and repeated runs" with scenarios {
   )
 }
 
+test "reports each kind of overlap" with scenarios {
+  with_tool(
+    () => expect_findings(
+      "job a; at 0 3 * * *; in UTC; takes 1h to 2h; uses db disk;"
+        + "job b; at 30 4 * * *; in London; takes 5m; uses disk db tape;"
+        + "job c; at 0 22 * * sun; in New_York; takes 1m; uses disk;"
+        + "job d; at @hourly; in UTC; takes 30m to 90m",
+      """
+        OVERLAPS
+
+        a and c start in the same minute, and both use disk
+          certain: 18 times, first on Mon 2027-01-04 03:00 UTC
+            c starts then too, at 22:00 New_York, and takes 1m.
+
+        b starts while a is running, and both use disk, db
+          certain: 217 times, first on Sun 2027-03-28 04:30 London (03:30 UTC)
+            a started 30m earlier, at 03:00 UTC, and takes 1h to 2h.
+          possible: 148 times, first on Fri 2027-01-01 04:30 London (04:30 UTC)
+            a started 1h30m earlier, at 03:00 UTC, and takes 1h to 2h.
+
+        d starts while its previous run is still going
+          possible: 8,760 times, first on Fri 2027-01-01 00:00 UTC
+            d started 1h earlier, at 23:00 UTC, and takes 30m to 1h30m.
+        """,
+    )
+  )
+}
+
 test "input that can't be used exits with 2" with scenarios {
   with_tool(() => {
     write_file("jobs.txt", "year 2027\njob a\n")

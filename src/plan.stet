@@ -24,6 +24,7 @@ pub data Job {
   calendar: Calendar,
   zone: ZoneId,
   takes: Durations,
+  resources: List<Text>,  // Each is in the form of `unicode.name_key`, so that case doesn't matter.
   if_skipped: IfSkipped = :drop,
   if_repeated: IfRepeated = :twice,
 }
@@ -34,6 +35,10 @@ pub type IfSkipped = drop | late
 
 // What it does about a run that's due at a repeated time. `once` starts it the first time only.
 pub type IfRepeated = twice | once
+
+pub fn Job.resources_shared_with(self, other: Job) -> List<Text> {
+  @resources.filter(resource => other.resources.has(resource))
+}
 
 pub fn Plan.zone_of(self, job: JobId) -> read Zone { @zones[@jobs[job].zone] }
 

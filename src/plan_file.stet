@@ -1,5 +1,6 @@
 // Reads a schedule file, whose format README.md describes.
 import time
+import unicode
 import ./calendar { Calendar }
 import ./clock { Offset, Zone }
 import ./plan { Durations, IfRepeated, IfSkipped, Job, Minutes, Period, Plan, ZoneId }
@@ -112,12 +113,13 @@ fn parse_hours_and_minutes(text: Str) -> Int? {
 }
 
 fn parse_job(section: Section, parsed: Plan) -> Job {
-  section.allow_only(["at", "in", "takes", "if-skipped", "if-repeated"])
+  section.allow_only(["at", "in", "takes", "uses", "if-skipped", "if-repeated"])
   var job = Job {
     name: section.name(),
     calendar: parse_calendar(section.required("at")),
     zone: find_zone(section.required("in"), parsed),
     takes: parse_durations(section.required("takes")),
+    resources: parse_resources(section.repeated("uses")),
   }
 
   if section.optional("if-skipped") is some(line) {
@@ -142,6 +144,18 @@ fn find_zone(line: Line, parsed: Plan) -> ZoneId {
   index = parsed.zones.find_where(zone => zone.name == name)
     else fail line.mistake("there's no 'zone {name}' in the file")
   ZoneId.at(parsed.zones, index)
+}
+
+// Names are separated by spaces or commas.
+fn parse_resources(lines: [Line]) -> List<Text> {
+  var resources = List<Text>()
+  for line in lines {
+    names = line.values.join(" ").replace(",", " ")
+    if names.is_blank() { fail line.unlike("uses warehouse") }
+    for name in names.words() { resources.push_unique(unicode.name_key(name)) }
+  }
+
+  resources
 }
 
 fn parse_durations(line: Line) -> Durations {

@@ -26,6 +26,11 @@ test "reads every setting, whatever the line endings" {
   expect job.if_skipped == :late and job.if_repeated == :once
 }
 
+test "a resource is the same however it's capitalized or separated" {
+  read = parse(sample.replace("if-skipped late", "uses DB, disk,tape\nuses db link"))
+  expect read.jobs[0].resources == ["db", "disk", "tape", "link"]
+}
+
 test "a year can start on any date" {
   (first, last) =
     each(("2027-04-06", "2028-04-05"), ("2028-02-29", "2029-02-28"), ("2027-03-01", "2028-02-29"))
@@ -65,6 +70,7 @@ test "a mistake is refused with its line" {
     ("30 1", "30 25", 3, "'25' isn't a valid hour: expected 0 to 23"),
     ("20m to 1h30m", "2h to 1h", 5, "the shortest duration has to come first"),
     ("20m to 1h30m", "20m 30m", 5, "expected a line like 'takes 20m to 1h30m'"),
+    ("if-skipped late", "uses ,", 6, "expected a line like 'uses warehouse'"),
     ("late", "soon", 6, "expected 'drop' or 'late'"),
     ("once", "", 7, "expected 'twice' or 'once'"),
     ("zone London", "zone UTC", 9, "there's already a zone named UTC"),

@@ -1,18 +1,22 @@
 // Writes the findings for a person to read.
 import time
 import ./calendar { MissingDay }
+import ./clashes { Clash, Tally }
+import ./compare { Certainty, Occurrence }
 import ./findings { Findings }
 import ./irregular { Irregularity }
-import ./plan { Plan }
+import ./plan { Durations, Plan }
 import ./wording
 
 pub fn write(schedule: Plan, found: Findings) -> Text {
   checked = "Checked {schedule.jobs.size.with_noun("job")} from {schedule.period.first} to {schedule.period.last}"
   outcome = if found.count() == 0 { "no findings" } else { found.count().with_noun("finding") }
-  "{checked}: {outcome}.\n" + section(
-    "SKIPPED AND REPEATED RUNS",
-    found.irregularities.map(each => describe_irregularity(schedule, each)),
-  )
+  "{checked}: {outcome}.\n"
+    + section(
+      "SKIPPED AND REPEATED RUNS",
+      found.irregularities.map(each => describe_irregularity(schedule, each)),
+    )
+    + section("OVERLAPS", found.overlaps.map(clash => describe_clash(schedule, clash)))
 }
 
 fn section(title: Str, entries: [Text]) -> Text {
@@ -54,5 +58,53 @@ fn describe_day(day: MissingDay) -> Text {
   match day {
     :numbered(number) => "day {number}"
     :fifth(weekday) => "the fifth {calendar.weekday_names[weekday]}"
+  }
+}
+
+fn describe_clash(schedule: Plan, clash: Clash) -> Text {
+  var text = "{headline(schedule, clash)}\n"
+  if clash.certain is some(tally) { text.add(describe_tally(schedule, clash, tally)) }
+  if clash.possible is some(tally) { text.add(describe_tally(schedule, clash, tally)) }
+  text
+}
+
+fn headline(schedule: Plan, clash: Clash) -> Text {
+  job = schedule.jobs[clash.job]
+  other = schedule.jobs[clash.other]
+  both_use = "both use {job.resources_shared_with(other).join(", ")}"
+  match clash.cause {
+    :overlaps_itself => "{job.name} starts while its previous run is still going"
+    :starts_together => "{job.name} and {other.name} start in the same minute, and {both_use}"
+    :starts_during => "{job.name} starts while {other.name} is running, and {both_use}"
+  }
+}
+
+fn describe_tally(schedule: Plan, clash: Clash, tally: Tally) -> Text {
+  first = wording.instant(tally.first.start, schedule.zone_of(clash.job))
+  "  {tally.first.certainty.name}: {tally.count.with_noun("time")}, first on {first}\n"
+    + "    {explain(schedule, clash, tally.first)}\n"
+}
+
+// Says what the other job is doing at this occurrence.
+fn explain(schedule: Plan, clash: Clash, occurrence: Occurrence) -> Text {
+  other = schedule.jobs[clash.other]
+  zone = schedule.zone_of(clash.other)
+  elapsed = occurrence.start - occurrence.other_start
+  when = if elapsed == 0 {
+    "starts then too"
+  } else {
+    "started {wording.duration(elapsed)} earlier"
+  }
+
+  local = wording.time_of_day(zone.wall_time(occurrence.other_start))
+  "{other.name} {when}, at {local} {zone.name}, and takes {describe_durations(other.takes)}."
+}
+
+fn describe_durations(takes: Durations) -> Text {
+  shortest = wording.duration(takes.shortest)
+  if takes.shortest == takes.longest {
+    shortest
+  } else {
+    "{shortest} to {wording.duration(takes.longest)}"
   }
 }

@@ -1,7 +1,7 @@
 // Expands each job's calendar into the instants at which its runs start.
 import time
 import ./clock { Instant, WallTime, Zone }
-import ./plan { Job, Period, Plan }
+import ./plan { Job, JobId, Period, Plan }
 
 // `starts` also covers some time on each side of the checked year, since a run from December may
 // still be going in January. The year itself is from `year_start` up to `year_end`.
@@ -12,6 +12,8 @@ pub type Timetable {
 }
   claim is_ascending(@starts)
 
+pub type Timetables = SideTable<JobId, Timetable>
+
 pub spec fn is_ascending(instants: [Instant]) -> Bool {
   every j in 0..instants.size {
     every i in 0..j { instants[i] < instants[j] }
@@ -20,6 +22,10 @@ pub spec fn is_ascending(instants: [Instant]) -> Bool {
 
 // Two zones' clocks are always less than this many days apart.
 const max_days_apart = 2
+
+pub fn expand_all(schedule: Plan) -> Timetables {
+  Timetables.filled_by(schedule.jobs, job => Timetable.new(schedule, job))
+}
 
 pub fn Timetable.new(schedule: Plan, job: Job) -> Timetable {
   zone = schedule.zones[job.zone]

@@ -1,0 +1,62 @@
+import ./helpers { at, plan_with }
+
+// A clash as its jobs' names, its cause, and its certain and possible counts.
+type Summary = (Text, Cause, Int, Int)
+
+fn overlaps(jobs: Str) -> List<Clash> {
+  schedule = plan_with(jobs)
+  find_overlaps(schedule, timetable.expand_all(schedule))
+}
+
+fn summarize(jobs: Str, found: [Clash]) -> List<Summary> {
+  schedule = plan_with(jobs)
+  found.map(
+    clash => (
+      "{schedule.jobs[clash.job].name} {schedule.jobs[clash.other].name}",
+      clash.cause,
+      clash.certain?.count else 0,
+      clash.possible?.count else 0,
+    )
+  )
+}
+
+fn overlap_counts(jobs: Str) -> List<Summary> { summarize(jobs, overlaps(jobs)) }
+
+test "only jobs that share a resource overlap" {
+  a = "job a; at 0 3 * * *; in UTC; takes 1h; uses db;"
+  b = "job b; at 30 3 * * *; in UTC; takes 1h;"
+  expect overlap_counts("{a} {b} uses disk").is_empty()
+  expect overlap_counts("{a} {b} uses disk db") == [("b a", :starts_during, 365, 0)]
+}
+
+test "jobs that start in the same minute are one cause" {
+  jobs = "job a; at 0 14 * * *; in London; takes 1h; uses db; job b; at 0 9 * * *; in New_York; takes 1h; uses db"
+
+  // New York changes its clocks 14 days before London in spring, and 7 days after it in autumn.
+  expect overlap_counts(jobs) == [("a b", :starts_together, 365 - 21, 0)]
+}
+
+test "a job overlaps itself without any resource" {
+  expect overlap_counts("job a; at @hourly; in UTC; takes 50m to 61m")
+    == [("a a", :overlaps_itself, 0, 8760)]
+  expect overlap_counts("job a; at @hourly; in UTC; takes 60m").is_empty()
+}
+
+test "one cause can be certain on some days and possible on others" {
+  jobs = "job a; at 0 3 * * *; in UTC; takes 1h to 2h; uses db; job b; at 30 4 * * *; in London; takes 5m; uses db"
+  [clash] = overlaps(jobs) else panic("there's one cause")
+  expect clash.certain?.count == 217 and clash.certain?.first.start == at("2027-03-28 03:30")
+  expect clash.possible?.count == 148 and clash.possible?.first.start == at("2027-01-01 04:30")
+}
+
+test "a run from the old year can overlap one in the new, and certain causes come first" {
+  jobs = "job a; at 0 23 31 12 *; in UTC; takes 2h to 30h; uses db;"
+    + "job b; at 0 0 1 1 *; in New_York; takes 1m; uses db; job c; at 30 0 1 1 *; in UTC; takes 1m; uses db"
+  expect overlap_counts(jobs) == [("c a", :starts_during, 1, 0), ("b a", :starts_during, 0, 1)]
+}
+
+test "a shared start at New Year counts whichever job is listed first" {
+  a = "job a; at 0 20 31 12 *; in New_York; takes 1m; uses db;"
+  b = "job b; at 0 1 1 1 *; in UTC; takes 1m; uses db;"
+  expect overlaps(each(a + b, b + a)).map(clash => clash.certain?.count) == [2]
+}
