@@ -1,17 +1,17 @@
 // Compares two jobs' runs on the common clock. A run occupies the minute in which it starts and not
 // the one in which it ends, so a job may start in the minute when another ends.
 import ./clock { Instant }
-import ./plan { Durations }
+import ./plan { Durations, Minutes }
 import ./timetable { is_ascending }
 
 // A certain occurrence happens even with the shortest durations. A possible one needs longer ones.
 pub type Certainty = certain | possible
 
-// One run that goes wrong, and the other job's run that's involved.
-pub data Occurrence { start: Instant, other_start: Instant, certainty: Certainty }
+// One run that goes wrong, and the other job's run that's involved, if there is one.
+pub data Occurrence { start: Instant, other_start: Instant?, certainty: Certainty }
 
 // Says whether a run that began at `other_start` is still going at `start`, which isn't earlier.
-fn still_running(other_start: Instant, takes: Durations, start: Instant) -> Certainty? {
+pub fn still_running(other_start: Instant, takes: Durations, start: Instant) -> Certainty? {
   elapsed = start - other_start
   if elapsed < takes.shortest {
     :certain
@@ -28,8 +28,9 @@ spec fn is_during(start: Instant, others: [Instant], minutes: Int) -> Bool {
 
 // The overlap can happen, and it's called certain exactly if it happens with the shortest duration.
 spec fn is_overlap(found: Occurrence, others: [Instant], takes: Durations) -> Bool {
-  others.has(found.other_start)
-    and found.other_start < found.start < found.other_start + takes.longest
+  found.other_start is some(other)
+    and others.has(other)
+    and other < found.start < other + takes.longest
     and (found.certainty is :certain) == is_during(found.start, others, takes.shortest)
 }
 

@@ -89,14 +89,15 @@ fn describe_tally(schedule: Plan, clash: Clash, tally: Tally) -> Text {
 fn explain(schedule: Plan, clash: Clash, occurrence: Occurrence) -> Text {
   other = schedule.jobs[clash.other]
   zone = schedule.zone_of(clash.other)
-  elapsed = occurrence.start - occurrence.other_start
+  other_start = occurrence.other_start else panic("an overlap has two runs")
+  elapsed = occurrence.start - other_start
   when = if elapsed == 0 {
     "starts then too"
   } else {
     "started {wording.duration(elapsed)} earlier"
   }
 
-  local = wording.time_of_day(zone.wall_time(occurrence.other_start))
+  local = wording.time_of_day(zone.wall_time(other_start))
   "{other.name} {when}, at {local} {zone.name}, and takes {describe_durations(other.takes)}."
 }
 
