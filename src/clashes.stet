@@ -1,12 +1,18 @@
 // Compares the jobs that can get in each other's way, and groups what goes wrong by its cause.
 import ./compare { Certainty, Occurrence }
-import ./plan { JobId, Plan }
+import ./plan { Dependency, JobId, Minutes, Plan }
+import ./readiness
 import ./timetable { Timetable, Timetables }
 
 // All the runs of `job` that go wrong in one way because of `other`. It has at least one tally.
 pub data Clash { job: JobId, other: JobId, cause: Cause, certain: Tally?, possible: Tally? }
 
-pub type Cause = overlaps_itself | starts_together | starts_during
+pub type Cause =
+  | overlaps_itself
+  | starts_together
+  | starts_during
+  | input_missing(within: Minutes)
+  | input_unfinished
 
 pub data Tally { count: Int, first: Occurrence }
 
@@ -43,6 +49,24 @@ pub fn find_overlaps(schedule: Plan, timetables: Timetables) -> List<Clash> {
 fn same_starts(a: Timetable, b: Timetable) -> List<Occurrence> {
   starts = a.starts_between(min(a.year_start, b.year_start), max(a.year_end, b.year_end))
   compare.starts_together(starts, b.starts)
+}
+
+pub fn find_early_starts(schedule: Plan, timetables: Timetables) -> List<Clash> {
+  var found = List<Clash>()
+  for id: JobId, job in schedule.jobs {
+    starts = timetables[id].starts_in_year()
+    for dependency in job.after {
+      Dependency { input, within } = dependency
+      inputs = timetables[input].starts
+      missing = readiness.without_input(starts, inputs, within)
+      unfinished =
+        readiness.with_unfinished_input(starts, inputs, schedule.jobs[input].takes, within)
+      add_clash(edit found, id, input, :input_missing(within), missing)
+      add_clash(edit found, id, input, :input_unfinished, unfinished)
+    }
+  }
+
+  most_urgent_first(found)
 }
 
 fn add_clash(

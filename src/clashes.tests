@@ -60,3 +60,30 @@ test "a shared start at New Year counts whichever job is listed first" {
   b = "job b; at 0 1 1 1 *; in UTC; takes 1m; uses db;"
   expect overlaps(each(a + b, b + a)).map(clash => clash.certain?.count) == [2]
 }
+
+fn early_start_counts(jobs: Str) -> List<Summary> {
+  schedule = plan_with(jobs)
+  summarize(jobs, find_early_starts(schedule, timetable.expand_all(schedule)))
+}
+
+test "a dropped run leaves the job after it without data" {
+  b = "job b; at 0 4 * * *; in London; takes 1m; after a within 6h;"
+  a = "job a; at 30 1 * * *; in London; takes 1h;"
+  expect early_start_counts(b + a) == [("b a", :input_missing(360), 1, 0)]
+  expect early_start_counts(b + a + "if-skipped late").is_empty()
+}
+
+test "a short month leaves the job after it without data" {
+  jobs = "job a; at 0 22 31 * *; in UTC; takes 1h; job b; at 0 6 1 * *; in UTC; takes 1m; after a within 1d"
+  expect early_start_counts(jobs) == [("b a", :input_missing(1440), 5, 0)]
+}
+
+test "data from the year before counts" {
+  jobs = "job a; at 0 0 1 6 *; in UTC; takes 1m; job b; at 0 1 * * *; in UTC; takes 1m; after a within 366d"
+  expect early_start_counts(jobs).is_empty()
+}
+
+test "the hour that's lost in spring can use up a margin" {
+  jobs = "job a; at 30 0 * * *; in London; takes 1h to 2h; job b; at 30 2 * * *; in London; takes 1m; after a within 6h"
+  expect early_start_counts(jobs) == [("b a", :input_unfinished, 0, 1)]
+}

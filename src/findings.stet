@@ -4,15 +4,20 @@ import ./irregular { Irregularity }
 import ./plan { Plan }
 import ./timetable
 
-pub data Findings { irregularities: List<Irregularity>, overlaps: List<Clash> }
+pub data Findings {
+  irregularities: List<Irregularity>,
+  overlaps: List<Clash>,
+  early_starts: List<Clash>,
+}
 
 pub fn find(schedule: Plan) -> Findings {
   timetables = timetable.expand_all(schedule)
   Findings {
     irregularities: irregular.find(schedule),
     overlaps: clashes.find_overlaps(schedule, timetables),
+    early_starts: clashes.find_early_starts(schedule, timetables),
   }
 }
 
 // The number of causes.
-pub fn Findings.count(self) -> Int { @irregularities.size + @overlaps.size }
+pub fn Findings.count(self) -> Int { @irregularities.size + @overlaps.size + @early_starts.size }

@@ -84,6 +84,32 @@ test "reports each kind of overlap" with scenarios {
   )
 }
 
+// bill has 366 runs, since 01:00 comes twice in New York on Sunday 7 November.
+test "reports each kind of early start" with scenarios {
+  with_tool(
+    () => expect_findings(
+      "job load; at 30 5 * * *; in London; takes 20m to 45m;"
+        + "job rates; at 0 0 * * mon-sat; in UTC; takes 1m;"
+        + "job bill; at 0 1 * * *; in New_York; takes 5m; after load within 6h; after rates within 6h",
+      """
+        STARTS BEFORE THE DATA IS READY
+
+        bill starts with no run of rates in the last 6h
+          certain: 53 times, first on Sun 2027-01-03 01:00 New_York (06:00 UTC)
+            rates starts 18h later, at 00:00 UTC, and takes 1m.
+
+        bill starts with no run of load in the last 6h
+          certain: 21 times, first on Mon 2027-03-15 01:00 New_York (05:00 UTC)
+            load starts 30m later, at 05:30 London, and takes 20m to 45m.
+
+        bill starts before load has finished
+          possible: 345 times, first on Fri 2027-01-01 01:00 New_York (06:00 UTC)
+            load started 30m earlier, at 05:30 London, and takes 20m to 45m.
+        """,
+    )
+  )
+}
+
 test "input that can't be used exits with 2" with scenarios {
   with_tool(() => {
     write_file("jobs.txt", "year 2027\njob a\n")

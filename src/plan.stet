@@ -25,9 +25,13 @@ pub data Job {
   zone: ZoneId,
   takes: Durations,
   resources: List<Text>,  // Each is in the form of `unicode.name_key`, so that case doesn't matter.
+  after: List<Dependency> = [],
   if_skipped: IfSkipped = :drop,
   if_repeated: IfRepeated = :twice,
 }
+
+// Each run needs the data from a run of `input` that started at most `within` minutes earlier.
+pub data Dependency { input: JobId, within: Minutes }
 
 // What the job's scheduler does about a run that's due at a skipped time. `late` starts it as soon
 // as the clocks have jumped.
@@ -43,4 +47,12 @@ pub fn Job.resources_shared_with(self, other: Job) -> List<Text> {
 pub fn Plan.zone_of(self, job: JobId) -> read Zone { @zones[@jobs[job].zone] }
 
 // The most minutes for which a run can matter after it starts.
-pub fn Plan.longest_reach(self) -> Int { @jobs.map(job => job.takes.longest).max() else 0 }
+pub fn Plan.longest_reach(self) -> Int {
+  var reach = 0
+  for job in @jobs {
+    reach = max(reach, job.takes.longest)
+    for dependency in job.after { reach = max(reach, dependency.within) }
+  }
+
+  reach
+}

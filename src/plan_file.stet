@@ -3,7 +3,9 @@ import time
 import unicode
 import ./calendar { Calendar }
 import ./clock { Offset, Zone }
-import ./plan { Durations, IfRepeated, IfSkipped, Job, Minutes, Period, Plan, ZoneId }
+import ./plan {
+  Dependency, Durations, IfRepeated, IfSkipped, Job, JobId, Minutes, Period, Plan, ZoneId,
+}
 import ./sections { Line, Mistake, Section }
 
 // Dates end at the years 0 and 9999, and runs are also expanded on both sides of the checked year.
@@ -24,13 +26,19 @@ pub fn parse(input: [u8]) -> Plan {
     parsed.zones.push(zone)
   }
 
-  for section in with_heading(all, "job") {
+  job_sections = with_heading(all, "job")
+  for section in job_sections {
     job = parse_job(section, parsed)
     if parsed.jobs.any(other => other.name == job.name) {
       fail section.heading.mistake("there's already a job named {job.name}")
     }
 
     parsed.jobs.push(job)
+  }
+
+  // These wait until every job is known, since one can name a job that's further down.
+  for index, section in job_sections {
+    parsed.jobs[index].after = parse_dependencies(section, parsed)
   }
 
   if parsed.jobs.is_empty() {
@@ -113,7 +121,7 @@ fn parse_hours_and_minutes(text: Str) -> Int? {
 }
 
 fn parse_job(section: Section, parsed: Plan) -> Job {
-  section.allow_only(["at", "in", "takes", "uses", "if-skipped", "if-repeated"])
+  section.allow_only(["at", "in", "takes", "uses", "after", "if-skipped", "if-repeated"])
   var job = Job {
     name: section.name(),
     calendar: parse_calendar(section.required("at")),
@@ -156,6 +164,24 @@ fn parse_resources(lines: [Line]) -> List<Text> {
   }
 
   resources
+}
+
+fn parse_dependencies(section: Section, parsed: Plan) -> List<Dependency> {
+  var dependencies = List<Dependency>()
+  for line in section.repeated("after") {
+    [name, "within", age] = line.values else fail line.unlike("after export within 6h")
+    if name == section.name() { fail line.mistake("a job can't come after itself") }
+    index = parsed.jobs.find_where(job => job.name == name)
+      else fail line.mistake("there's no 'job {name}' in the file")
+    input = JobId.at(parsed.jobs, index)
+    if dependencies.any(other => other.input == input) {
+      fail line.mistake("'after {name}' is given twice")
+    }
+
+    dependencies.push(Dependency { input, within: parse_minutes(line, age) })
+  }
+
+  dependencies
 }
 
 fn parse_durations(line: Line) -> Durations {

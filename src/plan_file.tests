@@ -31,6 +31,16 @@ test "a resource is the same however it's capitalized or separated" {
   expect read.jobs[0].resources == ["db", "disk", "tape", "link"]
 }
 
+test "a job can come after one that's further down, but only once" {
+  other = "\njob load\nat @daily\nin UTC\ntakes 1m"
+  read = parse(sample.replace("if-skipped late", "after load within 6h") + other)
+  expect read.jobs[0].after.map(dependency => (Int(dependency.input), dependency.within))
+    == [(1, 360)]
+  expect parse(
+    sample.replace("if-skipped late", "after load within 6h\nafter load within 1h") + other
+  ) fails Mistake { line_number: some(7), reason: "'after load' is given twice" }
+}
+
 test "a year can start on any date" {
   (first, last) =
     each(("2027-04-06", "2028-04-05"), ("2028-02-29", "2029-02-28"), ("2027-03-01", "2028-02-29"))
@@ -71,6 +81,9 @@ test "a mistake is refused with its line" {
     ("20m to 1h30m", "2h to 1h", 5, "the shortest duration has to come first"),
     ("20m to 1h30m", "20m 30m", 5, "expected a line like 'takes 20m to 1h30m'"),
     ("if-skipped late", "uses ,", 6, "expected a line like 'uses warehouse'"),
+    ("if-skipped late", "after load", 6, "expected a line like 'after export within 6h'"),
+    ("if-skipped late", "after load within 1h", 6, "there's no 'job load' in the file"),
+    ("if-skipped late", "after export within 1h", 6, "a job can't come after itself"),
     ("late", "soon", 6, "expected 'drop' or 'late'"),
     ("once", "", 7, "expected 'twice' or 'once'"),
     ("zone London", "zone UTC", 9, "there's already a zone named UTC"),

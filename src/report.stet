@@ -17,6 +17,10 @@ pub fn write(schedule: Plan, found: Findings) -> Text {
       found.irregularities.map(each => describe_irregularity(schedule, each)),
     )
     + section("OVERLAPS", found.overlaps.map(clash => describe_clash(schedule, clash)))
+    + section(
+      "STARTS BEFORE THE DATA IS READY",
+      found.early_starts.map(clash => describe_clash(schedule, clash)),
+    )
 }
 
 fn section(title: Str, entries: [Text]) -> Text {
@@ -76,6 +80,9 @@ fn headline(schedule: Plan, clash: Clash) -> Text {
     :overlaps_itself => "{job.name} starts while its previous run is still going"
     :starts_together => "{job.name} and {other.name} start in the same minute, and {both_use}"
     :starts_during => "{job.name} starts while {other.name} is running, and {both_use}"
+    :input_missing(within) =>
+      "{job.name} starts with no run of {other.name} in the last {wording.duration(within)}"
+    :input_unfinished => "{job.name} starts before {other.name} has finished"
   }
 }
 
@@ -89,12 +96,13 @@ fn describe_tally(schedule: Plan, clash: Clash, tally: Tally) -> Text {
 fn explain(schedule: Plan, clash: Clash, occurrence: Occurrence) -> Text {
   other = schedule.jobs[clash.other]
   zone = schedule.zone_of(clash.other)
-  other_start = occurrence.other_start else panic("an overlap has two runs")
+  other_start =
+    occurrence.other_start else return "{other.name} doesn't start in the next 24 hours either."
   elapsed = occurrence.start - other_start
-  when = if elapsed == 0 {
-    "starts then too"
-  } else {
-    "started {wording.duration(elapsed)} earlier"
+  when = match elapsed.sign() {
+    -1 => "starts {wording.duration(-elapsed)} later"
+    0 => "starts then too"
+    else => "started {wording.duration(elapsed)} earlier"
   }
 
   local = wording.time_of_day(zone.wall_time(other_start))
