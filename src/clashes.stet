@@ -1,5 +1,6 @@
 // Compares the jobs that can get in each other's way, and groups what goes wrong by its cause.
 import ./compare { Certainty, Occurrence }
+import ./patterns { Pattern }
 import ./plan { Dependency, JobId, Minutes, Plan }
 import ./readiness
 import ./timetable { Timetable, Timetables }
@@ -14,7 +15,10 @@ pub type Cause =
   | input_missing(within: Minutes)
   | input_unfinished
 
-pub data Tally { count: Int, first: Occurrence }
+pub data Tally { count: Int, first: Occurrence, patterns: List<Pattern> }
+
+// Two jobs that are being compared. The occurrences are runs of `job`.
+type Pair { schedule: read Plan, job: JobId, other: JobId }
 
 // A job can always overlap itself, but it only overlaps another if they share a resource.
 pub fn find_overlaps(schedule: Plan, timetables: Timetables) -> List<Clash> {
@@ -22,21 +26,17 @@ pub fn find_overlaps(schedule: Plan, timetables: Timetables) -> List<Clash> {
   for id: JobId, job in schedule.jobs {
     for other_id: JobId, other in schedule.jobs {
       if id != other_id and job.resources_shared_with(other).is_empty() { continue }
-      cause: Cause = if id == other_id { :overlaps_itself } else { :starts_during }
-      during = compare.starts_during(
-        timetables[id].starts_in_year(),
-        timetables[other_id].starts,
-        other.takes,
+      pair = Pair { schedule, job: id, other: other_id }
+      own = timetables[id]
+      others = timetables[other_id]
+      during = compare.starts_during(own.starts_in_year(), others.starts, other.takes)
+      pair.add_clash(
+        edit found,
+        if id == other_id { :overlaps_itself } else { :starts_during },
+        during,
       )
-      add_clash(edit found, id, other_id, cause, during)
       if id < other_id {
-        add_clash(
-          edit found,
-          id,
-          other_id,
-          :starts_together,
-          same_starts(timetables[id], timetables[other_id]),
-        )
+        pair.add_clash(edit found, :starts_together, same_starts(own, others))
       }
     }
   }
@@ -61,37 +61,32 @@ pub fn find_early_starts(schedule: Plan, timetables: Timetables) -> List<Clash> 
       missing = readiness.without_input(starts, inputs, within)
       unfinished =
         readiness.with_unfinished_input(starts, inputs, schedule.jobs[input].takes, within)
-      add_clash(edit found, id, input, :input_missing(within), missing)
-      add_clash(edit found, id, input, :input_unfinished, unfinished)
+      pair = Pair { schedule, job: id, other: input }
+      pair.add_clash(edit found, :input_missing(within), missing)
+      pair.add_clash(edit found, :input_unfinished, unfinished)
     }
   }
 
   most_urgent_first(found)
 }
 
-fn add_clash(
-  edit found: List<Clash>,
-  job: JobId,
-  other: JobId,
-  cause: Cause,
-  occurrences: [Occurrence],
-) {
+fn Pair.add_clash(self, edit found: List<Clash>, cause: Cause, occurrences: [Occurrence]) {
   proved require compare.is_each_once_in_order(occurrences)
 
   if occurrences.is_empty() { return }
   found.push(Clash {
-    job,
-    other,
+    job: @job,
+    other: @other,
     cause,
-    certain: tally(occurrences, :certain),
-    possible: tally(occurrences, :possible),
+    certain: @tally(occurrences, :certain),
+    possible: @tally(occurrences, :possible),
   })
 }
 
-fn tally(occurrences: [Occurrence], certainty: Certainty) -> Tally? {
+fn Pair.tally(self, occurrences: [Occurrence], certainty: Certainty) -> Tally? {
   proved require compare.is_each_once_in_order(occurrences)
   claim (result is not none) == occurrences.any(found => found.certainty == certainty)
-  claim if result is some(Tally { count, first }) {
+  claim if result is some(Tally { count, first, .. }) {
     count == occurrences.count(found => found.certainty == certainty)
       and occurrences.has(first)
       and first.certainty == certainty
@@ -99,7 +94,14 @@ fn tally(occurrences: [Occurrence], certainty: Certainty) -> Tally? {
   }
 
   first = try occurrences.first_where(found => found.certainty == certainty)
-  Tally { count: occurrences.count(found => found.certainty == certainty), first }
+  starts = occurrences.filter(found => found.certainty == certainty).map(found => found.start)
+  zone = @schedule.zone_of(@job)
+  other_zone = @schedule.zone_of(@other)
+  Tally {
+    count: starts.size,
+    first,
+    patterns: patterns.find(starts, zone, other_zone, @schedule.period),
+  }
 }
 
 // Causes with a certain occurrence come first, and each group is in order of time.

@@ -69,12 +69,15 @@ test "reports each kind of overlap" with scenarios {
         a and c start in the same minute, and both use disk
           certain: 18 times, first on Mon 2027-01-04 03:00 UTC
             c starts then too, at 22:00 New_York, and takes 1m.
+            Only while UTC is 5h ahead of New_York.
 
         b starts while a is running, and both use disk, db
           certain: 217 times, first on Sun 2027-03-28 04:30 London (03:30 UTC)
             a started 30m earlier, at 03:00 UTC, and takes 1h to 2h.
+            Only while London is 1h ahead of UTC.
           possible: 148 times, first on Fri 2027-01-01 04:30 London (04:30 UTC)
             a started 1h30m earlier, at 03:00 UTC, and takes 1h to 2h.
+            Only while London has the same time as UTC.
 
         d starts while its previous run is still going
           possible: 8,760 times, first on Fri 2027-01-01 00:00 UTC
@@ -101,10 +104,12 @@ test "reports each kind of early start" with scenarios {
         bill starts with no run of load in the last 6h
           certain: 21 times, first on Mon 2027-03-15 01:00 New_York (05:00 UTC)
             load starts 30m later, at 05:30 London, and takes 20m to 45m.
+            Only while New_York is 4h behind London.
 
         bill starts before load has finished
           possible: 345 times, first on Fri 2027-01-01 01:00 New_York (06:00 UTC)
             load started 30m earlier, at 05:30 London, and takes 20m to 45m.
+            Only while New_York is 5h behind London.
         """,
     )
   )

@@ -1,7 +1,7 @@
 // What the consultant supplies: the year to check, the zones and the jobs.
 import time
 import ./calendar { Calendar }
-import ./clock { Zone }
+import ./clock { Change, Instant, Zone }
 
 // A year is checked, so nothing longer than a year can be judged.
 pub const max_minutes = 366 * clock.minutes_per_day
@@ -13,6 +13,18 @@ pub data Durations { shortest: Minutes, longest: Minutes } where shortest <= lon
 
 // The dates to check, both included. Each job reads them on its own zone's calendar.
 pub data Period { first: time.Date, last: time.Date }
+
+pub fn Period.start_in(self, zone: Zone) -> Instant { zone.reaches(clock.midnight(@first)) }
+
+// The first instant that's after the period.
+pub fn Period.end_in(self, zone: Zone) -> Instant {
+  zone.reaches(clock.midnight(@last) + clock.minutes_per_day)
+}
+
+pub fn Period.changes_in(self, zone: Zone) -> List<Change> {
+  (start, end) = (@start_in(zone), @end_in(zone))
+  zone.changes.filter(change => start <= change.at < end)
+}
 
 pub type ZoneId = index of Plan.zones
 pub type JobId = index of Plan.jobs

@@ -2,9 +2,10 @@
 import time
 import ./calendar { MissingDay }
 import ./clashes { Clash, Tally }
-import ./compare { Certainty, Occurrence }
+import ./compare { Occurrence }
 import ./findings { Findings }
 import ./irregular { Irregularity }
+import ./patterns { Pattern }
 import ./plan { Durations, Plan }
 import ./wording
 
@@ -90,6 +91,23 @@ fn describe_tally(schedule: Plan, clash: Clash, tally: Tally) -> Text {
   first = wording.instant(tally.first.start, schedule.zone_of(clash.job))
   "  {tally.first.certainty.name}: {tally.count.with_noun("time")}, first on {first}\n"
     + "    {explain(schedule, clash, tally.first)}\n"
+    + tally.patterns
+      .map(pattern => "    Only {describe_pattern(schedule, clash, pattern)}.\n")
+      .join("")
+}
+
+fn describe_pattern(schedule: Plan, clash: Clash, pattern: Pattern) -> Text {
+  zone = schedule.zone_of(clash.job).name
+  other_zone = schedule.zone_of(clash.other).name
+  match pattern {
+    :near_clock_change => "within a day of a clock change"
+    :near_month_end => "within {patterns.month_end_days} days of a month's end"
+    :zones_apart(minutes) => match minutes.sign() {
+      -1 => "while {zone} is {wording.duration(-minutes)} behind {other_zone}"
+      0 => "while {zone} has the same time as {other_zone}"
+      else => "while {zone} is {wording.duration(minutes)} ahead of {other_zone}"
+    }
+  }
 }
 
 // Says what the other job is doing at this occurrence.

@@ -32,8 +32,8 @@ pub fn Timetable.new(schedule: Plan, job: Job) -> Timetable {
   due = job.calendar.due_times(dates_around(schedule.period, schedule.longest_reach()))
   Timetable {
     starts: start_instants(job, zone, due),
-    year_start: zone.reaches(clock.midnight(schedule.period.first)),
-    year_end: zone.reaches(clock.midnight(schedule.period.last) + clock.minutes_per_day),
+    year_start: schedule.period.start_in(zone),
+    year_end: schedule.period.end_in(zone),
   }
 }
 

@@ -1,0 +1,32 @@
+import ./helpers { at, london, plan_with }
+
+fn patterns(starts: [Str], other_zone: Zone) -> List<Pattern> {
+  period = plan_with("job a; at @daily; in UTC; takes 1m").period
+  find(starts.map(at), london(), other_zone, period)
+}
+
+const utc = Zone.new("UTC", 0)
+
+test "starts within a day of a change are put down to it" {
+  expect patterns(["2027-03-27 01:00", "2027-03-29 01:00"], utc) == [:near_clock_change]
+  expect patterns(["2027-03-27 00:59", "2027-03-29 01:00"], utc).is_empty()
+}
+
+test "the gap between two zones is named only if it varies" {
+  summer = ["2027-06-10 12:00", "2027-07-10 12:00"]
+  expect patterns(summer, utc) == [:zones_apart(60)]
+  expect patterns(["2027-01-10 12:00", "2027-07-10 12:00"], utc).is_empty()
+
+  var paris = Zone.new("Paris", 60)
+  expect paris.add_change(at("2027-03-28 02:00"), 120)
+    and paris.add_change(at("2027-10-31 03:00"), 60)
+  expect patterns(summer, paris).is_empty()
+}
+
+test "a month's end is read on the job's own clock" {
+  expect patterns(["2027-02-26 00:00", "2027-06-27 23:00", "2027-07-03 22:59"], london())
+    == [:near_month_end]
+  expect patterns([each("2027-02-25 23:59", "2027-07-03 23:00")], london()).is_empty()
+}
+
+expect patterns(["2027-10-31 02:00"], utc) == [:near_clock_change, :near_month_end]
