@@ -1,10 +1,11 @@
 // Everything that checking a plan finds.
 import ./clashes { Clash }
 import ./irregular { Irregularity }
-import ./plan { Plan }
+import ./plan { JobId, Plan }
 import ./timetable
 
 pub data Findings {
+  run_counts: SideTable<JobId, Int>,
   irregularities: List<Irregularity>,
   overlaps: List<Clash>,
   early_starts: List<Clash>,
@@ -13,6 +14,10 @@ pub data Findings {
 pub fn find(schedule: Plan) -> Findings {
   timetables = timetable.expand_all(schedule)
   Findings {
+    run_counts: SideTable<JobId, Int>.filled_by(
+      timetables.items,
+      runs => runs.starts_in_year().size,
+    ),
     irregularities: irregular.find(schedule),
     overlaps: clashes.find_overlaps(schedule, timetables),
     early_starts: clashes.find_early_starts(schedule, timetables),

@@ -14,8 +14,9 @@ fn expect_findings(jobs: Str, findings: Str) {
 test "a schedule with nothing wrong exits with 0" with scenarios {
   with_tool(() => {
     write_file("jobs.txt", schedule_with("job a; at @daily; in London; takes 1h"))
-    expect run_command("jobs.txt")
-      == CommandResult { stdout: "Checked 1 job from 2027-01-01 to 2027-12-31: no findings.\n" }
+    expect run_command("jobs.txt") == CommandResult {
+      stdout: "Checked 1 job from 2027-01-01 to 2027-12-31: no findings.\n\nJob  Zone    Runs\na    London   365\n",
+    }
   })
 }
 
@@ -113,6 +114,27 @@ test "reports each kind of early start" with scenarios {
         """,
     )
   )
+}
+
+test "points out what looks like a slip in the file" with scenarios {
+  input = schedule_with(
+    "zone Paris; offset +01:00; change 2026-03-29 02:00 to +02:00; zone Tokyo; offset +09:00;"
+      + "job a; at 0 0 30 2 *; in Paris; takes 1m; uses db ledger;"
+      + "job b; at @hourly; in Tokyo; takes 1m; uses db legder"
+  )
+  expected = """
+    Job  Zone    Runs
+    a    Paris      0
+    b    Tokyo  8,760
+
+    Note: none of Paris's clock changes is in this year.
+    Note: a never runs in this year.
+    Note: a is the only job that uses ledger.
+    Note: b is the only job that uses legder.
+    """
+  with_tool(() => {
+    expect run_command("-", input: input).stdout.contains("\n\n{expected}\n\n")
+  })
 }
 
 test "input that can't be used exits with 2" with scenarios {

@@ -5,6 +5,7 @@ import ./clashes { Clash, Tally }
 import ./compare { Occurrence }
 import ./findings { Findings }
 import ./irregular { Irregularity }
+import ./overview
 import ./patterns { Pattern }
 import ./plan { Durations, Plan }
 import ./wording
@@ -12,7 +13,8 @@ import ./wording
 pub fn write(schedule: Plan, found: Findings) -> Text {
   checked = "Checked {schedule.jobs.size.with_noun("job")} from {schedule.period.first} to {schedule.period.last}"
   outcome = if found.count() == 0 { "no findings" } else { found.count().with_noun("finding") }
-  "{checked}: {outcome}.\n"
+  "{checked}: {outcome}.\n\n"
+    + overview.write(schedule, found.run_counts)
     + section(
       "SKIPPED AND REPEATED RUNS",
       found.irregularities.map(each => describe_irregularity(schedule, each)),

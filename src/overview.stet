@@ -1,0 +1,36 @@
+// Shows how the file was understood. A slip such as a misspelled resource is valid input and would
+// just hide findings, so this points out what looks like one.
+import unicode
+import ./plan { JobId, Plan }
+
+// `run_counts` has each job's number of runs in the year.
+pub fn write(schedule: Plan, run_counts: SideTable<JobId, Int>) -> Text {
+  var rows: List<List<Text>> = [["Job", "Zone", "Runs"]]
+  for id: JobId, job in schedule.jobs {
+    rows.push([job.name, schedule.zone_of(id).name, run_counts[id].with_commas()])
+  }
+
+  listing = unicode.format_table(rows, [:left, :left, :right])
+  notes = doubts(schedule, run_counts).map(doubt => "Note: {doubt}.\n")
+  if notes.is_empty() { listing } else { "{listing}\n{notes.join("")}" }
+}
+
+fn doubts(schedule: Plan, run_counts: SideTable<JobId, Int>) -> List<Text> {
+  var found = List<Text>()
+  for zone in schedule.zones {
+    if not zone.changes.is_empty() and schedule.period.changes_in(zone).is_empty() {
+      found.push("none of {zone.name}'s clock changes is in this year")
+    }
+  }
+
+  for id: JobId, job in schedule.jobs {
+    if run_counts[id] == 0 { found.push("{job.name} never runs in this year") }
+    for resource in job.resources {
+      if schedule.jobs.count(user => user.resources.has(resource)) == 1 {
+        found.push("{job.name} is the only job that uses {resource}")
+      }
+    }
+  }
+
+  found
+}
