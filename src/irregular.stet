@@ -31,6 +31,18 @@ fn at_clock_changes(job: JobId, due: [WallTime], zone: Zone) -> List<Irregularit
   claim result.any(found => found.cause is :repeated_time(_))
     == any wall_time in due { is_shown_twice(zone, wall_time) }
 
+  claim every found in result {
+    found.job == job and match found.cause {
+      :skipped_time(first) => due.has(first)
+        and is_never_shown(zone, first)
+        and found.count == due.count(wall_time => is_never_shown(zone, wall_time))
+      :repeated_time(first) => due.has(first)
+        and is_shown_twice(zone, first)
+        and found.count == due.count(wall_time => is_shown_twice(zone, wall_time))
+      :missing_day(_, _) => false
+    }
+  }
+
   skipped = due.filter(wall_time => is_skipped(zone, wall_time))
   repeated = due.filter(wall_time => is_repeated(zone, wall_time))
   var found = List<Irregularity>()
