@@ -17,3 +17,27 @@
 5. Runs are compared in whole minutes on one clock, whatever zones their jobs are in.
 6. Each cause is listed once, with its true first occurrence and its true count.
 7. A mistake in the schedule file is refused with its line number, and never guessed at.
+
+## Other rules
+- A job may start in the minute when another ends. A run that takes 30m from 01:00 is over at 01:30.
+- An occurrence is one run that goes wrong. A run that starts during several of another job's runs
+  counts once.
+- Two jobs can have three causes of overlap: they start together, or either starts during the other.
+- Runs never wait for each other, and a job's data is judged only by the job that it names. So a problem
+  is reported where it begins, and not again for each job further down the chain.
+- A run whose input is both too old and unfinished is reported as too old.
+- The year is read on each job's own calendar. A start that two jobs share counts if it's in the year of
+  either. Runs from before the year count as something to overlap or to take data from.
+- A day is missing from a month only if it's written alone or begins a range. So `30` and `30-31` are
+  reported for February, and `28-31` and `*/2` aren't. `LW` knows nothing of public holidays.
+- Skipped runs that start `late` in the same minute are one run.
+- Overlaps and early starts are listed with certain ones first, and then by first occurrence.
+- An "Only" line appears when all the occurrences are within 24 hours of a clock change, in the first or
+  last three days of a month, or at one gap between two zones whose gap varies during the year.
+- A note points out a job that never runs, a resource with one user, and a zone whose changes are all in
+  other years. Notes don't affect the exit code.
+- Resource names ignore case, and can be separated by commas. Job and zone names are exact.
+- Sections can come in any order, and indentation doesn't matter. A zone's changes have to be in order of
+  time, and each has to change the offset. A change can be at 24:00.
+- Only the first mistake that's found in a file is reported. A file needs at least one job.
+- The year has to be from 0003 to 9997, so that the dates on both sides of it exist.
