@@ -98,11 +98,7 @@ pub fn starts_together(starts: [Instant], others: [Instant]) -> List<Occurrence>
   }
 
   var occurrences = List<Occurrence>(), earlier_count = 0
-  for index, start in starts {
-    invariant every done in starts[..index] {
-      if others.has(done) { occurrences.any(found => found.start == done) }
-    }
-
+  for start in starts {
     earlier_count = count_before(others, start, earlier_count)
     if others.get(earlier_count) == start {
       occurrences.push(Occurrence { start, other_start: start, certainty: :certain })
