@@ -116,6 +116,28 @@ test "reports each kind of early start" with scenarios {
   )
 }
 
+// load's date is three days after bill's, though it starts less than a day later.
+test "an input's next run is named even if it's in the next year and far to the east"
+    with scenarios {
+  (minute, explanation) = each(
+    (30, "load starts 1d later, at 00:30 Kiritimati, and takes 1m."),
+    (31, "load doesn't start in the next 24 hours either."),
+  )
+  with_tool(
+    () => expect_findings(
+      "zone Samoa; offset -11:00; zone Kiritimati; offset +14:00;"
+        + "job bill; at 30 23 31 12 *; in Samoa; takes 1m; after load within 1h;"
+        + "job load; at {minute} 0 3 1 *; in Kiritimati; takes 1m",
+      """
+        bill starts with no run of load in the last 1h
+          certain: 1 time, first on Fri 2027-12-31 23:30 Samoa (Sat 2028-01-01 10:30 UTC)
+            {explanation}
+            Only within 3 days of a month's end.
+        """,
+    )
+  )
+}
+
 test "points out what looks like a slip in the file" with scenarios {
   input = schedule_with(
     "zone Paris; offset +01:00; change 2026-03-29 02:00 to +02:00; zone Tokyo; offset +09:00;"

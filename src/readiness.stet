@@ -57,7 +57,7 @@ pub fn without_input(starts: [Instant], inputs: [Instant], within: Minutes) -> L
 
 fn next_input(start: Instant, inputs: [Instant]) -> Instant? {
   next = try inputs.get(inputs.partition_point(input => input <= start))
-  if next - start <= clock.minutes_per_day { next } else { none }
+  if next - start <= timetable.days_ahead * clock.minutes_per_day { next } else { none }
 }
 
 // Returns each of `starts` for which the input has started recently enough, but may not have ended.

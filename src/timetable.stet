@@ -23,6 +23,9 @@ pub spec fn is_ascending(instants: [Instant]) -> Bool {
 // Two zones' clocks are always less than this many days apart.
 const max_days_apart = 2
 
+// When a run has no input, the report names the input's next run if it's within this many days.
+pub const days_ahead = 1
+
 pub fn expand_all(schedule: Plan) -> Timetables {
   Timetables.filled_by(schedule.jobs, job => Timetable.new(schedule, job))
 }
@@ -37,10 +40,11 @@ pub fn Timetable.new(schedule: Plan, job: Job) -> Timetable {
   }
 }
 
-// Returns the dates that cover the period in any zone, and `reach` minutes before it.
+// Returns the dates that cover the period in any zone, `reach` minutes before it and `days_ahead`
+// after it.
 fn dates_around(period: Period, reach: Int) -> List<time.Date> {
   first = period.first.day_number() - reach.ceil_div(clock.minutes_per_day) - max_days_apart
-  last = period.last.day_number() + max_days_apart
+  last = period.last.day_number() + days_ahead + max_days_apart
   time.Date.from_day_number(first).through(time.Date.from_day_number(last))
 }
 
