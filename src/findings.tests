@@ -9,6 +9,8 @@ table Place | offset: Int {
   west      | -660
   middle    | 0
   east      | 825
+  far_west  | -1439
+  far_east  | 1439
 }
 
 table Shift    | minutes: Int {
@@ -16,6 +18,8 @@ table Shift    | minutes: Int {
   back         | -60
   half_forward | 30
   far_back     | -180
+  day_forward  | 1440
+  day_back     | -1440
 }
 
 table Minutes | count: Int {
@@ -25,6 +29,7 @@ table Minutes | count: Int {
   over_hour   | 61
   three_hours | 180
   day         | 1440
+  three_days  | 4320
 }
 
 table Due     | expression: Str {
@@ -44,30 +49,58 @@ fn Due.includes(self, wall_time: Int) -> Bool {
   }
 }
 
-// The zone changes once, at this hour of one of the days from before the period to after it.
+// A change comes at this hour of one of the days from before the period to after it.
 type Hour = Int where 0 <= it <= 3
 type Day = Int where -1 <= it <= 2
-data ModelZone { place: Place, shift: Shift, day: Day, hour: Hour }
+data ModelChange { shift: Shift, day: Day, hour: Hour }
+data ModelZone { place: Place, changes: [ModelChange?; 3] }
 
 data ModelJob {
   due: Due,
   is_in_second_zone: Bool,
   one_duration: Minutes,
   other_duration: Minutes,
-  uses_db: Bool,
+  uses: [Bool; 2],  // Whether it uses each of two resources.
   is_late_if_skipped: Bool,
   is_once_if_repeated: Bool,
-  after_next_job_within: Minutes?,
+  after_within: [Minutes?; 2],  // The age in its line for the next job, and for the one after that.
 }
 
 const period_start = at("2027-06-01 00:00")
 const period_end = at("2027-06-03 00:00")
 
-fn ModelZone.change_wall_time(self) -> Int { period_start + @day * 1440 + @hour * 60 }
+// The clocks are watched for long enough to see any run that bears on the period.
+const watch_start = period_start - 5 * 1440
+const watch_end = period_end + 3 * 1440
 
-fn ModelZone.clock_shows(self, instant: Int) -> Int {
-  unchanged = instant + @place.offset
-  if unchanged < @change_wall_time() { unchanged } else { unchanged + @shift.minutes }
+// `shown` has what the clock showed in each minute from `watch_start`, and `changes` has each wall
+// time at which it was changed, with its new offset.
+data Watched { first_offset: Int, changes: List<(Int, Int)>, shown: List<Int> }
+
+// Makes each change in turn when the clock comes to its time, if a file could have that offset.
+fn ModelZone.watch(self) -> Watched {
+  var watched = Watched { first_offset: @place.offset, changes: [], shown: [] }
+  var offset = @place.offset
+  var waiting = @changes.filter_map(change => change).sorted_by(change => (change.day, change.hour))
+  for instant in watch_start..watch_end {
+    if waiting.first() is some(ModelChange { shift, day, hour })
+        and instant + offset == period_start + day * 1440 + hour * 60 {
+      if (offset + shift.minutes).abs() < 1440 {
+        watched.changes.push((instant + offset, offset + shift.minutes))
+        offset += shift.minutes
+      }
+
+      waiting.remove(0)
+    }
+
+    watched.shown.push(instant + offset)
+  }
+
+  watched
+}
+
+fn ModelJob.zone(self) -> Int {
+  if @is_in_second_zone { 1 } else { 0 }
 }
 
 fn ModelJob.shortest(self) -> Int { min(@one_duration.count, @other_duration.count) }
@@ -77,26 +110,29 @@ fn offset_text(minutes: Int) -> Text {
   "{if minutes < 0 { "-" } else { "+" }}{(minutes.abs() / 60).zero_pad(2)}:{(minutes.abs() % 60).zero_pad(2)}"
 }
 
-fn file_text(zones: [ModelZone], jobs: [ModelJob]) -> Text {
+fn file_text(zones: [Watched], jobs: [ModelJob]) -> Text {
   var text = "year 2027\n"
   for index, zone in zones {
-    change_date = time.date(Moment.from_seconds(zone.change_wall_time() * 60))
-    text.add("zone z{index}\noffset {offset_text(zone.place.offset)}\n")
-    text.add(
-      "change {change_date} 0{zone.hour}:00 to {offset_text(zone.place.offset + zone.shift.minutes)}\n"
-    )
+    text.add("zone z{index}\noffset {offset_text(zone.first_offset)}\n")
+    for (when, offset) in zone.changes {
+      change_date = time.date(Moment.from_seconds(when * 60))
+      text.add("change {change_date} 0{when % 1440 / 60}:00 to {offset_text(offset)}\n")
+    }
   }
 
   for index, job in jobs {
-    text.add(
-      "job j{index}\nat {job.due.expression}\nin z{if job.is_in_second_zone { 1 } else { 0 }}\n"
-    )
+    text.add("job j{index}\nat {job.due.expression}\nin z{job.zone()}\n")
     text.add("takes {job.shortest()}m to {job.longest()}m\n")
-    if job.uses_db { text.add("uses db\n") }
+    for resource, is_used in job.uses {
+      if is_used { text.add("uses r{resource}\n") }
+    }
+
     if job.is_late_if_skipped { text.add("if-skipped late\n") }
     if job.is_once_if_repeated { text.add("if-repeated once\n") }
-    if job.after_next_job_within is some(age) {
-      text.add("after j{(index + 1) % jobs.size} within {age.count}m\n")
+    for line, within in job.after_within {
+      if within is some(age) {
+        text.add("after j{(index + 1 + line) % jobs.size} within {age.count}m\n")
+      }
     }
   }
 
@@ -106,34 +142,45 @@ fn file_text(zones: [ModelZone], jobs: [ModelJob]) -> Text {
 // A run is checked if its clock has reached the period, and hasn't yet passed it.
 data Run { start: Int, is_checked: Bool }
 
-// Each cause and certainty, with its count and its first occurrence.
-type Tallies = Map<Text, (Int, Int)>
+// `other_start` is the run that the report names beside the first occurrence.
+data ModelTally { count: Int, first: Int, other_start: Int? = none }
 
-fn note(edit tallies: Tallies, key: Text, when: Int) {
-  (count, first) = tallies.get(key) else (0, when)
-  tallies[key] = (count + 1, min(first, when))
+// The tally of each cause and certainty.
+type Tallies = Map<Text, ModelTally>
+
+fn note(edit tallies: Tallies, key: Text, when: Int, other_start: Int? = none) {
+  edit tally = tallies.get_or_insert(key, ModelTally { count: 0, first: when, other_start })
+  tally.count += 1
+  if when < tally.first {
+    tally = ModelTally { count: tally.count, first: when, other_start }
+  }
 }
 
-fn watch_clock(edit tallies: Tallies, index: Int, job: ModelJob, zone: ModelZone) -> List<Run> {
-  begin = period_start - 3 * 1440
-  var runs = List<Run>(), latest = zone.clock_shows(begin - 1)
-  for instant in begin..period_end + 2 * 1440 {
-    shown = zone.clock_shows(instant)
-    var does_start = job.due.includes(shown)
-    for skipped in latest + 1..shown {
-      if not job.due.includes(skipped) { continue }
-      if period_start <= skipped < period_end { note(edit tallies, "{index} skipped", skipped) }
-      if job.is_late_if_skipped { does_start = true }
+fn watch_job(edit tallies: Tallies, index: Int, job: ModelJob, zone: Watched) -> List<Run> {
+  var runs = List<Run>(), showings = Map<Int, Int>(), latest = zone.shown[0] - 1
+  for minute, shown in zone.shown {
+    var does_start = false
+    if job.due.includes(shown) {
+      showings.increment(shown)
+      does_start = showings[shown] == 1 or not job.is_once_if_repeated
+      if showings[shown] == 2 and period_start <= shown < period_end {
+        note(edit tallies, "{index} repeated", shown)
+      }
     }
 
-    if does_start and shown <= latest {
-      if period_start <= shown < period_end { note(edit tallies, "{index} repeated", shown) }
-      does_start = not job.is_once_if_repeated
+    // A time that's jumped over isn't skipped if a later change brings it back.
+    for passed in latest + 1..shown {
+      if not job.due.includes(passed) or zone.shown.has(passed) { continue }
+      if period_start <= passed < period_end { note(edit tallies, "{index} skipped", passed) }
+      if job.is_late_if_skipped { does_start = true }
     }
 
     latest = max(latest, shown)
     if does_start {
-      runs.push(Run { start: instant, is_checked: period_start <= latest < period_end })
+      runs.push(Run {
+        start: watch_start + minute,
+        is_checked: period_start <= latest < period_end,
+      })
     }
   }
 
@@ -150,28 +197,28 @@ fn note_if_running(
   other: ModelJob,
   lead: Int,
 ) {
-  if others.any(each => each.start + lead <= run.start < each.start + other.shortest()) {
-    note(edit tallies, "{key} certain", run.start)
-  } else if others.any(each => each.start + lead <= run.start < each.start + other.longest()) {
-    note(edit tallies, "{key} possible", run.start)
+  begun = others.map(each => each.start).filter(start => start + lead <= run.start)
+  if begun.any(start => run.start < start + other.shortest()) {
+    note(edit tallies, "{key} certain", run.start, begun.max())
+  } else if begun.any(start => run.start < start + other.longest()) {
+    note(edit tallies, "{key} possible", run.start, begun.max())
   }
 }
 
-fn model(zones: [ModelZone], jobs: [ModelJob]) -> Tallies {
+// Returns the tallies, and each job's number of runs.
+fn model(zones: [Watched], jobs: [ModelJob]) -> (Tallies, List<Int>) {
   var tallies = Tallies(), runs = List<List<Run>>()
   for index, job in jobs {
-    runs.push(
-      watch_clock(edit tallies, index, job, zones[if job.is_in_second_zone { 1 } else { 0 }])
-    )
+    runs.push(watch_job(edit tallies, index, job, zones[job.zone()]))
   }
 
   for a, job in jobs {
     for b, other in jobs {
-      does_share = a != b and job.uses_db and other.uses_db
+      does_share = a != b and (job.uses[0] and other.uses[0] or job.uses[1] and other.uses[1])
       for run in runs[a] {
         twin = runs[b].first_where(each => each.start == run.start)
         if does_share and a < b and twin is some(same) and (run.is_checked or same.is_checked) {
-          note(edit tallies, "{a} {b} together certain", run.start)
+          note(edit tallies, "{a} {b} together certain", run.start, run.start)
         }
 
         if not run.is_checked { continue }
@@ -179,27 +226,32 @@ fn model(zones: [ModelZone], jobs: [ModelJob]) -> Tallies {
           note_if_running(edit tallies, "{a} {b} overlap", run, runs[b], other, 1)
         }
 
-        if b == (a + 1) % jobs.size and job.after_next_job_within is some(age) {
+        if a != b and job.after_within[(b - a - 1).floor_mod(jobs.size)] is some(age) {
           if runs[b].any(each => 0 <= run.start - each.start <= age.count) {
             note_if_running(edit tallies, "{a} {b} unfinished", run, runs[b], other, 0)
           } else {
-            note(edit tallies, "{a} {b} missing certain", run.start)
+            next = runs[b].first_where(each => 0 < each.start - run.start <= 1440)
+            note(edit tallies, "{a} {b} missing {age.count} certain", run.start, next?.start)
           }
         }
       }
     }
   }
 
-  tallies
+  (tallies, runs.map(own => own.count(run => run.is_checked)))
+}
+
+fn tally_of(tally: clashes.Tally) -> ModelTally {
+  ModelTally { count: tally.count, first: tally.first.start, other_start: tally.first.other_start }
 }
 
 // Fails if a cause is listed twice.
 fn tallies_of(found: Findings) -> Tallies {
-  var entries = List<(Text, (Int, Int))>()
+  var entries = List<(Text, ModelTally)>()
   for each in found.irregularities {
     entries.push(match each.cause {
-      :skipped_time(first) => ("{Int(each.job)} skipped", (each.count, first))
-      :repeated_time(first) => ("{Int(each.job)} repeated", (each.count, first))
+      :skipped_time(first) => ("{Int(each.job)} skipped", ModelTally { count: each.count, first })
+      :repeated_time(first) => ("{Int(each.job)} repeated", ModelTally { count: each.count, first })
       :missing_day(_, _) => panic("no expression here names a day")
     })
   }
@@ -208,18 +260,14 @@ fn tallies_of(found: Findings) -> Tallies {
     cause = match clash.cause {
       :overlaps_itself | :starts_during => "overlap"
       :starts_together => "together"
-      :input_missing(_) => "missing"
+      :input_missing(within) => "missing {within}"
       :input_unfinished => "unfinished"
     }
 
     key = "{Int(clash.job)} {Int(clash.other)} {cause}"
-    if clash.certain is some(tally) {
-      entries.push(("{key} certain", (tally.count, tally.first.start)))
-    }
+    if clash.certain is some(tally) { entries.push(("{key} certain", tally_of(tally))) }
 
-    if clash.possible is some(tally) {
-      entries.push(("{key} possible", (tally.count, tally.first.start)))
-    }
+    if clash.possible is some(tally) { entries.push(("{key} possible", tally_of(tally))) }
   }
 
   tallies = Map.of_pairs(entries)
@@ -228,7 +276,9 @@ fn tallies_of(found: Findings) -> Tallies {
 }
 
 test "agrees with a minute-by-minute model" (zones: [ModelZone; 2], jobs: [ModelJob; 3]) {
-  var schedule = plan_file.parse(file_text(zones, jobs))
+  watched = zones.map(zone => zone.watch())
+  var schedule = plan_file.parse(file_text(watched, jobs))
   schedule.period = Period { first: date("2027-06-01"), last: date("2027-06-02") }
-  expect tallies_of(find(schedule)) == model(zones, jobs)
+  found = find(schedule)
+  expect (tallies_of(found), found.run_counts.items) == model(watched, jobs)
 }
