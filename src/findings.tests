@@ -5,6 +5,20 @@ import ./helpers { at, date }
 import ./plan { Period }
 import ./plan_file
 
+// The first of the two days that are checked.
+table Season    | first_day: Str {
+  mid_year      | "2027-06-01"  // A Tuesday.
+  february      | "2027-02-28"  // A Sunday.
+  leap_february | "2028-02-28"  // A Monday.
+  april         | "2027-04-30"  // A Friday.
+  july          | "2027-07-30"  // A Friday.
+  new_year      | "2027-12-31"  // A Friday.
+}
+
+fn Season.start(self) -> Int { at("{@first_day} 00:00") }
+
+const period_minutes = 2 * 1440
+
 table Place | offset: Int {
   west      | -660
   middle    | 0
@@ -32,22 +46,84 @@ table Minutes | count: Int {
   three_days  | 4320
 }
 
-table Due     | expression: Str {
-  hourly      | "0 * * * *"
-  small_hours | "0,30 0-2 * * *"
-  one_thirty  | "30 1 * * *"
-  late        | "45 23 * * *"
+table Times   | fields: Str | per_day: Int {
+  hourly      | "0 *"       | 24
+  small_hours | "0,30 0-2"  | 6
+  one_thirty  | "30 1"      | 1
+  late        | "45 23"     | 1
+  midnight    | "0 0"       | 1
 }
 
-fn Due.includes(self, wall_time: Int) -> Bool {
-  minute = wall_time % 1440
+fn Times.includes(self, minute: Int) -> Bool {
   match self {
     :hourly => minute % 60 == 0
     :small_hours => minute % 30 == 0 and minute < 180
     :one_thirty => minute == 90
     :late => minute == 1425
+    :midnight => minute == 0
   }
 }
+
+table Days          | fields: Str {
+  first             | "1 * *"
+  thirty_first      | "31 * *"
+  late_in_month     | "29,30-31 * *"
+  spring_month_ends | "31,L mar-may *"
+  last_working      | "LW * *"
+  winter            | "* feb,dec *"
+  weekdays          | "* * mon-fri"
+  last_friday       | "* * friL"
+  fifth_friday      | "* * fri#5"
+  first_monday      | "* * mon#1"
+  first_or_sunday   | "1 * sun"
+  odd_weekends      | "*/2 * 6,7"
+}
+
+const monday = 1
+const friday = 5
+const sunday = 7
+
+fn Days.includes(self, day: time.Date) -> Bool {
+  month = dates_in_month(day)
+  match self {
+    :first => day.day == 1
+    :thirty_first => day.day == 31
+    :late_in_month => day.day >= 29
+    :spring_month_ends => 3 <= day.month <= 5 and month.last() == day
+    :last_working => month.last_where(each => each.weekday() <= friday) == day
+    :winter => day.month is 2 | 12
+    :weekdays => day.weekday() <= friday
+    :last_friday => month.last_where(each => each.weekday() == friday) == day
+    :fifth_friday => month.filter(each => each.weekday() == friday).get(4) == day
+    :first_monday => month.first_where(each => each.weekday() == monday) == day
+    :first_or_sunday => day.day == 1 or day.weekday() == sunday
+    :odd_weekends => day.day % 2 == 1 and day.weekday() > friday
+  }
+}
+
+// Names the days that the expression asks for, and that this month doesn't have.
+fn Days.missing_from(self, month: [time.Date]) -> List<Text> {
+  if self is :fifth_friday and month.count(each => each.weekday() == friday) < 5 {
+    return ["fifth {friday}"]
+  }
+
+  named: List<Int> = match self {
+    :thirty_first => [31]
+    :late_in_month => [29, 30]
+    :spring_month_ends if 3 <= month[0].month <= 5 => [31]
+    else => []
+  }
+
+  named.filter(number => number > month.size).map(number => "day {number}")
+}
+
+fn dates_in_month(day: time.Date) -> List<time.Date> {
+  List
+    .filled_by(31, index => index + 1)
+    .filter_map(number => time.Date.of(day.year, day.month, number))
+}
+
+fn date_at(wall_time: Int) -> time.Date { time.date(Moment.from_seconds(wall_time * 60)) }
 
 // A change comes at this hour of one of the days from before the period to after it.
 type Hour = Int where 0 <= it <= 3
@@ -56,7 +132,8 @@ data ModelChange { shift: Shift, day: Day, hour: Hour }
 data ModelZone { place: Place, changes: [ModelChange?; 3] }
 
 data ModelJob {
-  due: Due,
+  times: Times,
+  days: Days?,  // With none, it's due every day.
   is_in_second_zone: Bool,
   one_duration: Minutes,
   other_duration: Minutes,
@@ -66,23 +143,20 @@ data ModelJob {
   after_within: [Minutes?; 2],  // The age in its line for the next job, and for the one after that.
 }
 
-const period_start = at("2027-06-01 00:00")
-const period_end = at("2027-06-03 00:00")
-
 // The clocks are watched for long enough to see any run that bears on the period.
-const watch_start = period_start - 5 * 1440
-const watch_end = period_end + 3 * 1440
+const watched_before = 5 * 1440
+const watched_after = 3 * 1440
 
-// `shown` has what the clock showed in each minute from `watch_start`, and `changes` has each wall
+// `shown` has what the clock showed in each minute that it was watched, and `changes` has each wall
 // time at which it was changed, with its new offset.
 data Watched { first_offset: Int, changes: List<(Int, Int)>, shown: List<Int> }
 
 // Makes each change in turn when the clock comes to its time, if a file could have that offset.
-fn ModelZone.watch(self) -> Watched {
+fn ModelZone.watch(self, period_start: Int) -> Watched {
   var watched = Watched { first_offset: @place.offset, changes: [], shown: [] }
   var offset = @place.offset
   var waiting = @changes.filter_map(change => change).sorted_by(change => (change.day, change.hour))
-  for instant in watch_start..watch_end {
+  for instant in period_start - watched_before..period_start + period_minutes + watched_after {
     if waiting.first() is some(ModelChange { shift, day, hour })
         and instant + offset == period_start + day * 1440 + hour * 60 {
       if (offset + shift.minutes).abs() < 1440 {
@@ -97,6 +171,11 @@ fn ModelZone.watch(self) -> Watched {
   }
 
   watched
+}
+
+fn ModelJob.is_due(self, wall_time: Int) -> Bool {
+  @times.includes(wall_time % 1440)
+    and (@days.map(days => days.includes(date_at(wall_time))) else true)
 }
 
 fn ModelJob.zone(self) -> Int {
@@ -115,13 +194,14 @@ fn file_text(zones: [Watched], jobs: [ModelJob]) -> Text {
   for index, zone in zones {
     text.add("zone z{index}\noffset {offset_text(zone.first_offset)}\n")
     for (when, offset) in zone.changes {
-      change_date = time.date(Moment.from_seconds(when * 60))
-      text.add("change {change_date} 0{when % 1440 / 60}:00 to {offset_text(offset)}\n")
+      text.add("change {date_at(when)} 0{when % 1440 / 60}:00 to {offset_text(offset)}\n")
     }
   }
 
   for index, job in jobs {
-    text.add("job j{index}\nat {job.due.expression}\nin z{job.zone()}\n")
+    text.add(
+      "job j{index}\nat {job.times.fields} {job.days?.fields else "* * *"}\nin z{job.zone()}\n"
+    )
     text.add("takes {job.shortest()}m to {job.longest()}m\n")
     for resource, is_used in job.uses {
       if is_used { text.add("uses r{resource}\n") }
@@ -156,11 +236,18 @@ fn note(edit tallies: Tallies, key: Text, when: Int, other_start: Int? = none) {
   }
 }
 
-fn watch_job(edit tallies: Tallies, index: Int, job: ModelJob, zone: Watched) -> List<Run> {
+fn watch_job(
+  edit tallies: Tallies,
+  index: Int,
+  job: ModelJob,
+  zone: Watched,
+  period_start: Int,
+) -> List<Run> {
+  period_end = period_start + period_minutes
   var runs = List<Run>(), showings = Map<Int, Int>(), latest = zone.shown[0] - 1
   for minute, shown in zone.shown {
     var does_start = false
-    if job.due.includes(shown) {
+    if job.is_due(shown) {
       showings.increment(shown)
       does_start = showings[shown] == 1 or not job.is_once_if_repeated
       if showings[shown] == 2 and period_start <= shown < period_end {
@@ -170,7 +257,7 @@ fn watch_job(edit tallies: Tallies, index: Int, job: ModelJob, zone: Watched) ->
 
     // A time that's jumped over isn't skipped if a later change brings it back.
     for passed in latest + 1..shown {
-      if not job.due.includes(passed) or zone.shown.has(passed) { continue }
+      if not job.is_due(passed) or zone.shown.has(passed) { continue }
       if period_start <= passed < period_end { note(edit tallies, "{index} skipped", passed) }
       if job.is_late_if_skipped { does_start = true }
     }
@@ -178,13 +265,25 @@ fn watch_job(edit tallies: Tallies, index: Int, job: ModelJob, zone: Watched) ->
     latest = max(latest, shown)
     if does_start {
       runs.push(Run {
-        start: watch_start + minute,
+        start: period_start - watched_before + minute,
         is_checked: period_start <= latest < period_end,
       })
     }
   }
 
   runs
+}
+
+// A month is judged on its last day, and each of a missing day's runs counts.
+fn note_missing_days(edit tallies: Tallies, index: Int, job: ModelJob, period_start: Int) {
+  days = job.days else return
+  for day in [date_at(period_start), date_at(period_start + 1440)] {
+    month = dates_in_month(day)
+    if month.last() != day { continue }
+    for name in days.missing_from(month) {
+      for _ in 0..job.times.per_day { note(edit tallies, "{index} {name}", month[0].day_number()) }
+    }
+  }
 }
 
 // Notes `run` if one of `others` is going when it starts, and began at least `lead` minutes
@@ -206,10 +305,11 @@ fn note_if_running(
 }
 
 // Returns the tallies, and each job's number of runs.
-fn model(zones: [Watched], jobs: [ModelJob]) -> (Tallies, List<Int>) {
+fn model(zones: [Watched], jobs: [ModelJob], period_start: Int) -> (Tallies, List<Int>) {
   var tallies = Tallies(), runs = List<List<Run>>()
   for index, job in jobs {
-    runs.push(watch_job(edit tallies, index, job, zones[job.zone()]))
+    runs.push(watch_job(edit tallies, index, job, zones[job.zone()], period_start))
+    note_missing_days(edit tallies, index, job, period_start)
   }
 
   for a, job in jobs {
@@ -249,11 +349,14 @@ fn tally_of(tally: clashes.Tally) -> ModelTally {
 fn tallies_of(found: Findings) -> Tallies {
   var entries = List<(Text, ModelTally)>()
   for each in found.irregularities {
-    entries.push(match each.cause {
-      :skipped_time(first) => ("{Int(each.job)} skipped", ModelTally { count: each.count, first })
-      :repeated_time(first) => ("{Int(each.job)} repeated", ModelTally { count: each.count, first })
-      :missing_day(_, _) => panic("no expression here names a day")
-    })
+    (cause, first) = match each.cause {
+      :skipped_time(due) => ("skipped", due)
+      :repeated_time(due) => ("repeated", due)
+      :missing_day(:numbered(number), month) => ("day {number}", month.first_day().day_number())
+      :missing_day(:fifth(weekday), month) => ("fifth {weekday}", month.first_day().day_number())
+    }
+
+    entries.push(("{Int(each.job)} {cause}", ModelTally { count: each.count, first }))
   }
 
   for clash in found.overlaps + found.early_starts {
@@ -275,10 +378,14 @@ fn tallies_of(found: Findings) -> Tallies {
   tallies
 }
 
-test "agrees with a minute-by-minute model" (zones: [ModelZone; 2], jobs: [ModelJob; 3]) {
-  watched = zones.map(zone => zone.watch())
+test "agrees with a minute-by-minute model" (
+  season: Season,
+  zones: [ModelZone; 2],
+  jobs: [ModelJob; 3],
+) {
+  watched = zones.map(zone => zone.watch(season.start()))
   var schedule = plan_file.parse(file_text(watched, jobs))
-  schedule.period = Period { first: date("2027-06-01"), last: date("2027-06-02") }
+  schedule.period = Period { first: date(season.first_day), last: date_at(season.start() + 1440) }
   found = find(schedule)
-  expect (tallies_of(found), found.run_counts.items) == model(watched, jobs)
+  expect (tallies_of(found), found.run_counts.items) == model(watched, jobs, season.start())
 }
