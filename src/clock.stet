@@ -73,6 +73,23 @@ pub spec fn Zone.shows(self, instant: Instant, wall_time: WallTime) -> Bool {
   instant + @offset_at(instant) == wall_time
 }
 
+pub spec fn Zone.skips(self, wall_time: WallTime) -> Bool {
+  every instant: Instant { not @shows(instant, wall_time) }
+}
+
+pub spec fn Zone.repeats(self, wall_time: WallTime) -> Bool {
+  any first: Instant, second: Instant {
+    first != second and @shows(first, wall_time) and @shows(second, wall_time)
+  }
+}
+
+// The clock shows `wall_time` or something later, and it never has before.
+pub spec fn Zone.first_reaches(self, instant: Instant, wall_time: WallTime) -> Bool {
+  instant + @offset_at(instant) >= wall_time and every earlier: Instant {
+    earlier >= instant or earlier + @offset_at(earlier) < wall_time
+  }
+}
+
 // Returns each instant at which the clock shows `wall_time`, in no particular order. A skipped time
 // has none, and a repeated time has more than one.
 pub fn Zone.instants(self, wall_time: WallTime) -> List<Instant> {
@@ -97,12 +114,32 @@ pub fn Zone.instants(self, wall_time: WallTime) -> List<Instant> {
 
 // Returns the first instant at which the clock shows `wall_time` or jumps over it.
 pub fn Zone.reaches(self, wall_time: WallTime) -> Instant {
+  require wall_time >= Int.min_value() + minutes_per_day  // Any date is far later.
+  claim @first_reaches(result, wall_time)
+
   var candidates = @instants(wall_time)
   if @changes.first_where(change => change.at + change.offset > wall_time) is some(jump) {
     candidates.push(jump.at)
   }
 
-  candidates.min() else panic("only a change can skip a time")
+  first = candidates.min() else panic("only a change can skip a time")
+  prove every earlier: Instant {
+    if earlier < first { earlier + @offset_at(earlier) < wall_time }
+  } by {
+    shown_or_jumped_over(self, earlier, wall_time)
+  }
+
+  first
+}
+
+// A clock that has got as far as `wall_time` either showed it at its present offset, or was changed
+// to something later.
+proof fn shown_or_jumped_over(zone: Zone, now: Instant, wall_time: WallTime) {
+  require wall_time >= Int.min_value() + minutes_per_day
+  claim if now + zone.offset_at(now) >= wall_time {
+    zone.shows(wall_time - zone.offset_at(now), wall_time)
+      or any change in zone.changes { change.at <= now and change.at + change.offset > wall_time }
+  }
 }
 
 pub fn midnight(date: time.Date) -> WallTime { date.day_number() * minutes_per_day }

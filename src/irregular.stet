@@ -27,18 +27,18 @@ pub fn find(schedule: Plan) -> List<Irregularity> {
 // What the scheduler does with these times isn't asked, since they're always reported.
 fn at_clock_changes(job: JobId, due: [WallTime], zone: Zone) -> List<Irregularity> {
   claim result.any(found => found.cause is :skipped_time(_))
-    == any wall_time in due { is_never_shown(zone, wall_time) }
+    == any wall_time in due { zone.skips(wall_time) }
   claim result.any(found => found.cause is :repeated_time(_))
-    == any wall_time in due { is_shown_twice(zone, wall_time) }
+    == any wall_time in due { zone.repeats(wall_time) }
 
   claim every found in result {
     found.job == job and match found.cause {
       :skipped_time(first) => due.has(first)
-        and is_never_shown(zone, first)
-        and found.count == due.count(wall_time => is_never_shown(zone, wall_time))
+        and zone.skips(first)
+        and found.count == due.count(wall_time => zone.skips(wall_time))
       :repeated_time(first) => due.has(first)
-        and is_shown_twice(zone, first)
-        and found.count == due.count(wall_time => is_shown_twice(zone, wall_time))
+        and zone.repeats(first)
+        and found.count == due.count(wall_time => zone.repeats(wall_time))
       :missing_day(_, _) => false
     }
   }
@@ -57,24 +57,14 @@ fn at_clock_changes(job: JobId, due: [WallTime], zone: Zone) -> List<Irregularit
   found
 }
 
-spec fn is_never_shown(zone: Zone, wall_time: WallTime) -> Bool {
-  every instant: Instant { not zone.shows(instant, wall_time) }
-}
-
-spec fn is_shown_twice(zone: Zone, wall_time: WallTime) -> Bool {
-  any first: Instant, second: Instant {
-    first != second and zone.shows(first, wall_time) and zone.shows(second, wall_time)
-  }
-}
-
 fn is_skipped(zone: Zone, wall_time: WallTime) -> Bool {
-  claim result == is_never_shown(zone, wall_time)
+  claim result == zone.skips(wall_time)
 
   zone.instants(wall_time).is_empty()
 }
 
 fn is_repeated(zone: Zone, wall_time: WallTime) -> Bool {
-  claim result == is_shown_twice(zone, wall_time)
+  claim result == zone.repeats(wall_time)
 
   zone.instants(wall_time).size > 1
 }

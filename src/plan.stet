@@ -1,7 +1,7 @@
 // What the consultant supplies: the year to check, the zones and the jobs.
 import time
 import ./calendar { Calendar }
-import ./clock { Change, Instant, Zone }
+import ./clock { Change, Instant, WallTime, Zone }
 
 // A year is checked, so nothing longer than a year can be judged.
 pub const max_minutes = 366 * clock.minutes_per_day
@@ -51,6 +51,17 @@ pub type IfSkipped = drop | late
 
 // What it does about a run that's due at a repeated time. `once` starts it the first time only.
 pub type IfRepeated = twice | once
+
+// Says whether the scheduler starts a run at `instant` because the job is due at `wall_time`.
+pub spec fn Job.starts_for(self, zone: Zone, wall_time: WallTime, instant: Instant) -> Bool {
+  if zone.skips(wall_time) {
+    @if_skipped is :late and zone.first_reaches(instant, wall_time)
+  } else {
+    zone.shows(instant, wall_time)
+      and (@if_repeated is :twice
+        or every earlier: Instant { earlier >= instant or not zone.shows(earlier, wall_time) })
+  }
+}
 
 pub fn Job.resources_shared_with(self, other: Job) -> List<Text> {
   @resources.filter(resource => other.resources.has(resource))

@@ -51,6 +51,9 @@ fn dates_around(period: Period, reach: Int) -> List<time.Date> {
 // Runs that fall in the same minute, as late ones do after a jump, are one run.
 fn start_instants(job: Job, zone: Zone, due: [WallTime]) -> List<Instant> {
   claim is_ascending(result)
+  claim every instant: Instant {
+    result.has(instant) == any wall_time in due { job.starts_for(zone, wall_time, instant) }
+  }
 
   // A job that follows the wall clock starts at just those instants when its clock shows a due
   // time.
@@ -61,21 +64,29 @@ fn start_instants(job: Job, zone: Zone, due: [WallTime]) -> List<Instant> {
   }
 
   var starts = List<Instant>()
-  for wall_time in due {
-    shown = zone.instants(wall_time)
-    match shown.min() {
-      none => if job.if_skipped is :late { starts.push(zone.reaches(wall_time)) }
-      some(first) => if job.if_repeated is :once {
-        starts.push(first)
-      } else {
-        starts.extend(shown)
-      }
+  for index, wall_time in due {
+    invariant every instant: Instant {
+      starts.has(instant) == any done in due[..index] { job.starts_for(zone, done, instant) }
     }
+
+    starts.extend(starts_for(job, zone, wall_time))
   }
 
   starts.sort()
   starts.dedup()
   starts
+}
+
+fn starts_for(job: Job, zone: Zone, wall_time: WallTime) -> List<Instant> {
+  claim every instant: Instant {
+    result.has(instant) == job.starts_for(zone, wall_time, instant)
+  }
+
+  shown = zone.instants(wall_time)
+  match shown.min() {
+    none => if job.if_skipped is :late { [zone.reaches(wall_time)] } else { [] }
+    some(first) => if job.if_repeated is :once { [first] } else { shown }
+  }
 }
 
 pub fn Timetable.starts_between(self, from: Instant, until: Instant) -> [Instant] {
