@@ -1,7 +1,7 @@
 // Calendar expressions, written as cron's five fields. lib/zone reads these too, but it doesn't
 // show the fields, and so can't say which days an expression names that a month lacks.
 import time
-import ./clock { WallTime }
+import ./clock { WallTime, is_ascending, minutes_per_day }
 
 pub type Calendar {
   pub readonly times: List<Int>,  // The minutes after midnight at which it's due, in order.
@@ -11,9 +11,11 @@ pub type Calendar {
   // As in cron, if neither the day nor the weekday begins with *, a date can match either one.
   matches_either: Bool,
 }
+  claim is_ascending(@times)
+  claim every minute in @times { 0 <= minute < minutes_per_day }
 
 // Every `step`th value from `first` up to `last`.
-type Span { first: Int, last: Int, step: Int }
+type Span { first: Int, last: Int, step: Int } where first >= 0 and step >= 1
 
 type DayRule = among(Span) | last_day | last_working_day
 
@@ -55,7 +57,7 @@ pub fn Calendar.parse(expression: Str) -> Calendar {
   minute_spans = minutes.split(',').map(item => Field.minute.parse_span(item))
   hour_spans = hours.split(',').map(item => Field.hour.parse_span(item))
   var times = List<Int>()
-  for minute in 0..clock.minutes_per_day {
+  for minute in 0..minutes_per_day {
     if covers(hour_spans, minute / 60) and covers(minute_spans, minute % 60) { times.push(minute) }
   }
 
@@ -171,12 +173,43 @@ fn Calendar.is_due_on(self, date: time.Date) -> Bool {
     }
 }
 
-// Returns each wall time at which it's due on these dates.
-pub fn Calendar.due_times(self, dates: [time.Date]) -> List<WallTime> {
-  dates.filter(date => @is_due_on(date)).flat_map(date => @times_on(date))
+pub spec fn Calendar.is_due_at(self, wall_time: WallTime) -> Bool {
+  any date: time.Date {
+    @is_due_on(date) and @times.has(wall_time - time.epoch_day(date) * minutes_per_day)
+  }
 }
 
-pub fn Calendar.times_on(self, date: time.Date) -> List<WallTime> {
+// Returns each wall time at which it's due, from the start of `first` to the end of `last`.
+pub fn Calendar.due_times(self, first: time.Date, last: time.Date) -> List<WallTime> {
+  claim is_ascending(result)
+  claim every wall_time: WallTime {
+    result.has(wall_time)
+      == (@is_due_at(wall_time) and clock.midnight(first) <= wall_time < clock.next_midnight(last))
+  }
+
+  var due = List<WallTime>()
+  for index, date in first.through(last) {
+    invariant is_ascending(due)
+    invariant every wall_time: WallTime {
+      due.has(wall_time)
+        == (@is_due_at(wall_time)
+          and 0 <= wall_time - clock.midnight(first) < index * minutes_per_day)
+    }
+
+    due.append(@times_on(date))
+  }
+
+  due
+}
+
+fn Calendar.times_on(self, date: time.Date) -> List<WallTime> {
+  claim is_ascending(result)
+  claim every wall_time: WallTime {
+    result.has(wall_time)
+      == (@is_due_at(wall_time) and clock.midnight(date) <= wall_time < clock.next_midnight(date))
+  }
+
+  if not @is_due_on(date) { return [] }
   midnight = clock.midnight(date)
   @times.map(minute => midnight + minute)
 }

@@ -1,9 +1,9 @@
 import zone
-import ./helpers { at, date, dates }
+import ./helpers { at, date }
 
 fn due_dates(expression: Str, first: Str, last: Str) -> Text {
   Calendar.parse(expression)
-    .due_times(dates(first, last))
+    .due_times(date(first), date(last))
     .map(due => "{clock.date_of(due)}")
     .join(" ")
 }
@@ -43,7 +43,7 @@ test "agrees with the library's cron" {
     now = next
   }
 
-  expect Calendar.parse(expression).due_times(dates("2027-01-01", "2028-12-31")) == expected
+  expect Calendar.parse(expression).due_times(date("2027-01-01"), date("2028-12-31")) == expected
 }
 
 // These months end on a Sunday, a Sunday, a Wednesday, a Friday, a Monday, a Wednesday and a

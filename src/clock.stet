@@ -20,6 +20,12 @@ pub type WallTime = Int
 // How many minutes a wall clock is ahead of UTC.
 pub type Offset = Int where -minutes_per_day < it < minutes_per_day
 
+pub spec fn is_ascending(times: [Int]) -> Bool {
+  every j in 0..times.size {
+    every i in 0..j { times[i] < times[j] }
+  }
+}
+
 // From `at` onward, the zone has this offset.
 pub data Change { at: Instant, offset: Offset }
 
@@ -143,6 +149,8 @@ proof fn shown_or_jumped_over(zone: Zone, now: Instant, wall_time: WallTime) {
 }
 
 pub fn midnight(date: time.Date) -> WallTime { date.day_number() * minutes_per_day }
+
+pub fn next_midnight(date: time.Date) -> WallTime { midnight(date) + minutes_per_day }
 
 pub fn date_of(wall_time: WallTime) -> time.Date {
   time.Date.from_day_number(wall_time.floor_div(minutes_per_day))

@@ -1,8 +1,7 @@
 // Compares two jobs' runs on the common clock. A run occupies the minute in which it starts and not
 // the one in which it ends, so a job may start in the minute when another ends.
-import ./clock { Instant }
+import ./clock { Instant, is_ascending }
 import ./plan { Durations, Minutes }
-import ./timetable { is_ascending }
 
 // A certain occurrence happens even with the shortest durations. A possible one needs longer ones.
 pub type Certainty = certain | possible

@@ -17,8 +17,6 @@ pub fn london() -> Zone {
   zone
 }
 
-pub fn dates(first: Str, last: Str) -> List<time.Date> { date(first).through(date(last)) }
-
 pub fn date(text: Str) -> time.Date { time.Date.parse(text) else panic("not a date: {text}") }
 
 // Reads these jobs as a plan for 2027 that has the zones London and New_York. A semicolon stands

@@ -3,7 +3,7 @@
 import time
 import ./calendar { MissingDay }
 import ./clock { Instant, WallTime, Zone }
-import ./plan { JobId, Plan }
+import ./plan { JobId, Period, Plan }
 
 // `count` is how many of the job's runs have this cause.
 pub data Irregularity { job: JobId, cause: Cause, count: Int }
@@ -14,10 +14,11 @@ pub type Cause =
   | missing_day(day: MissingDay, first: time.YearMonth)
 
 pub fn find(schedule: Plan) -> List<Irregularity> {
-  dates = schedule.period.first.through(schedule.period.last)
+  Period { first, last } = schedule.period
+  dates = first.through(last)
   var found = List<Irregularity>()
   for id: JobId, job in schedule.jobs {
-    found.append(at_clock_changes(id, job.calendar.due_times(dates), schedule.zone_of(id)))
+    found.append(at_clock_changes(id, job.calendar.due_times(first, last), schedule.zone_of(id)))
     found.append(at_month_ends(id, job.calendar, dates))
   }
 

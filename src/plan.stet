@@ -17,9 +17,7 @@ pub data Period { first: time.Date, last: time.Date }
 pub fn Period.start_in(self, zone: Zone) -> Instant { zone.reaches(clock.midnight(@first)) }
 
 // The first instant that's after the period.
-pub fn Period.end_in(self, zone: Zone) -> Instant {
-  zone.reaches(clock.midnight(@last) + clock.minutes_per_day)
-}
+pub fn Period.end_in(self, zone: Zone) -> Instant { zone.reaches(clock.next_midnight(@last)) }
 
 pub fn Period.changes_in(self, zone: Zone) -> List<Change> {
   (start, end) = (@start_in(zone), @end_in(zone))

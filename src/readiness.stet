@@ -1,9 +1,9 @@
 // Decides whether the data that a run needs is ready when it starts. It needs the latest run of
 // another job, its input, to have started at most `within` minutes earlier, and to have ended.
-import ./clock { Instant }
+import ./clock { Instant, is_ascending }
 import ./compare { Occurrence, is_each_once_in_order }
 import ./plan { Durations, Minutes }
-import ./timetable { is_ascending }
+import ./timetable
 
 spec fn has_recent_input(start: Instant, inputs: [Instant], within: Int) -> Bool {
   any input in inputs { start - within <= input <= start }

@@ -1,6 +1,6 @@
 // Expands each job's calendar into the instants at which its runs start.
 import time
-import ./clock { Instant, WallTime, Zone }
+import ./clock { Instant, WallTime, Zone, is_ascending }
 import ./plan { Job, JobId, Period, Plan }
 
 // `starts` also covers some time on each side of the checked year, since a run from December may
@@ -14,12 +14,6 @@ pub type Timetable {
 
 pub type Timetables = SideTable<JobId, Timetable>
 
-pub spec fn is_ascending(instants: [Instant]) -> Bool {
-  every j in 0..instants.size {
-    every i in 0..j { instants[i] < instants[j] }
-  }
-}
-
 // Two zones' clocks are always less than this many days apart.
 const max_days_apart = 2
 
@@ -32,7 +26,8 @@ pub fn expand_all(schedule: Plan) -> Timetables {
 
 pub fn Timetable.new(schedule: Plan, job: Job) -> Timetable {
   zone = schedule.zones[job.zone]
-  due = job.calendar.due_times(dates_around(schedule.period, schedule.longest_reach()))
+  Period { first, last } = widen(schedule.period, schedule.longest_reach())
+  due = job.calendar.due_times(first, last)
   Timetable {
     starts: start_instants(job, zone, due),
     year_start: schedule.period.start_in(zone),
@@ -42,10 +37,10 @@ pub fn Timetable.new(schedule: Plan, job: Job) -> Timetable {
 
 // Returns the dates that cover the period in any zone, `reach` minutes before it and `days_ahead`
 // after it.
-fn dates_around(period: Period, reach: Int) -> List<time.Date> {
+fn widen(period: Period, reach: Int) -> Period {
   first = period.first.day_number() - reach.ceil_div(clock.minutes_per_day) - max_days_apart
   last = period.last.day_number() + days_ahead + max_days_apart
-  time.Date.from_day_number(first).through(time.Date.from_day_number(last))
+  Period { first: time.Date.from_day_number(first), last: time.Date.from_day_number(last) }
 }
 
 // Runs that fall in the same minute, as late ones do after a jump, are one run.
