@@ -2,7 +2,7 @@
 // don't depend on any duration, so they're all certain.
 import time
 import ./calendar { MissingDay }
-import ./clock { Instant, WallTime, Zone }
+import ./clock { WallTime, Zone, is_ascending }
 import ./plan { JobId, Period, Plan }
 
 // `count` is how many of the job's runs have this cause.
@@ -27,6 +27,7 @@ pub fn find(schedule: Plan) -> List<Irregularity> {
 
 // What the scheduler does with these times isn't asked, since they're always reported.
 fn at_clock_changes(job: JobId, due: [WallTime], zone: Zone) -> List<Irregularity> {
+  proved require is_ascending(due)
   claim result.any(found => found.cause is :skipped_time(_))
     == any wall_time in due { zone.skips(wall_time) }
   claim result.any(found => found.cause is :repeated_time(_))
@@ -36,9 +37,11 @@ fn at_clock_changes(job: JobId, due: [WallTime], zone: Zone) -> List<Irregularit
     found.job == job and match found.cause {
       :skipped_time(first) => due.has(first)
         and zone.skips(first)
+        and due.all(wall_time => first <= wall_time or not zone.skips(wall_time))
         and found.count == due.count(wall_time => zone.skips(wall_time))
       :repeated_time(first) => due.has(first)
         and zone.repeats(first)
+        and due.all(wall_time => first <= wall_time or not zone.repeats(wall_time))
         and found.count == due.count(wall_time => zone.repeats(wall_time))
       :missing_day(_, _) => false
     }
