@@ -20,10 +20,12 @@ type Span { first: Int, last: Int, step: Int } where first >= 0 and step >= 1
 type DayRule = among(Span) | last_day | last_working_day
 
 // Sunday is 0 here, though a Span can also reach it as 7.
-type WeekdayRule = among(Span) | last(weekday: Int) | nth(weekday: Int, week: Int)
+pub type Weekday = Int where 0 <= it <= 6
+type Week = Int where 1 <= it <= 5
+type WeekdayRule = among(Span) | last(weekday: Weekday) | nth(weekday: Weekday, week: Week)
 
 // A day that an expression names and that only some months have.
-pub type MissingDay = numbered(Int) | fifth(weekday: Int)
+pub type MissingDay = numbered(Int) | fifth(weekday: Weekday)
 
 pub data InvalidCalendar { reason: Text }
 
@@ -214,9 +216,39 @@ fn Calendar.times_on(self, date: time.Date) -> List<WallTime> {
   @times.map(minute => midnight + minute)
 }
 
+spec fn month_has(month: time.YearMonth, day: MissingDay) -> Bool {
+  length = time.month_length(month.year, month.month)
+  match day {
+    :numbered(number) => number <= length
+    :fifth(weekday) => any date: time.Date {
+      date.year_month() == month and date.day > 4 * 7 and time.weekday_of(date) % 7 == weekday
+    }
+  }
+}
+
+spec fn DayRule.names(self, day: MissingDay) -> Bool {
+  self is :among(span) and day is :numbered(number) and span.first == number
+}
+
+spec fn WeekdayRule.names(self, day: MissingDay) -> Bool {
+  self is :nth(named, 5) and day is :fifth(weekday) and named == weekday
+}
+
+// The expression names both this month and this day, and the month has no such day.
+pub spec fn Calendar.misses(self, month: time.YearMonth, day: MissingDay) -> Bool {
+  covers(@months, month.month)
+    and (@days.any(rule => rule.names(day)) or @weekdays.any(rule => rule.names(day)))
+    and not month_has(month, day)
+}
+
 // Returns the days that the expression asks for in this month, and that the month doesn't have. A
 // range counts only if the month lacks all of it, since 1-31 just means every day.
 pub fn Calendar.missing_days(self, month: time.YearMonth) -> List<MissingDay> {
+  claim every day: MissingDay { result.has(day) == @misses(month, day) }
+  claim every j in 0..result.size {
+    every i in 0..j { result[i] != result[j] }
+  }
+
   var missing = List<MissingDay>()
   if not covers(@months, month.month) { return missing }
   dates = month.first_day().through(month.last_day())
@@ -227,7 +259,7 @@ pub fn Calendar.missing_days(self, month: time.YearMonth) -> List<MissingDay> {
   }
 
   for rule in @weekdays {
-    if rule is :nth(weekday, _) and not dates.any(date => rule.matches(date)) {
+    if rule is :nth(weekday, 5) and not dates.any(date => rule.matches(date)) {
       missing.push_unique(:fifth(weekday))
     }
   }
