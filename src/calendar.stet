@@ -181,8 +181,20 @@ pub spec fn Calendar.is_due_at(self, wall_time: WallTime) -> Bool {
   }
 }
 
+pub spec fn Calendar.due_between(self, first: time.Date, last: time.Date) -> [WallTime] {
+  claim is_ascending(result)
+  claim every wall_time: WallTime {
+    result.has(wall_time)
+      == (@is_due_at(wall_time) and clock.midnight(first) <= wall_time < clock.next_midnight(last))
+  }
+
+  clock.each_minute(clock.midnight(first), clock.next_midnight(last))
+    .filter(minute => @is_due_at(minute))
+}
+
 // Returns each wall time at which it's due, from the start of `first` to the end of `last`.
 pub fn Calendar.due_times(self, first: time.Date, last: time.Date) -> List<WallTime> {
+  claim result == @due_between(first, last)
   claim is_ascending(result)
   claim every wall_time: WallTime {
     result.has(wall_time)
@@ -201,6 +213,7 @@ pub fn Calendar.due_times(self, first: time.Date, last: time.Date) -> List<WallT
     due.append(@times_on(date))
   }
 
+  proof same_members_sorted(due, @due_between(first, last), (a, b) => a < b)
   due
 }
 

@@ -26,6 +26,20 @@ pub spec fn is_ascending(times: [Int]) -> Bool {
   }
 }
 
+// Every minute from `from` up to `until`, on either kind of clock.
+pub spec fn each_minute(from: Int, until: Int) -> [Int] {
+  claim is_ascending(result)
+  claim every minute in result { from <= minute < until }
+  claim every minute: Int { result.has(minute) == (from <= minute < until) }
+
+  minutes = range_list(from, until)
+  prove every minute: Int {
+    if from <= minute < until { minutes[minute - from] == minute }
+  }
+
+  minutes
+}
+
 // From `at` onward, the zone has this offset.
 pub data Change { at: Instant, offset: Offset }
 

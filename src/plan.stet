@@ -14,6 +14,8 @@ pub data Durations { shortest: Minutes, longest: Minutes } where shortest <= lon
 // The dates to check, both included. Each job reads them on its own zone's calendar.
 pub data Period { first: time.Date, last: time.Date }
 
+pub fn Period.dates(self) -> List<time.Date> { @first.through(@last) }
+
 pub fn Period.start_in(self, zone: Zone) -> Instant { zone.reaches(clock.midnight(@first)) }
 
 // The first instant that's after the period.
@@ -28,6 +30,9 @@ pub type ZoneId = index of Plan.zones
 pub type JobId = index of Plan.jobs
 
 pub data Plan { period: Period, zones: List<Zone>, jobs: List<Job> }
+  where every job in jobs {
+    Int(job.zone) < zones.size and job.after.all(dependency => Int(dependency.input) < jobs.size)
+  }
 
 pub data Job {
   name: Text,
