@@ -110,6 +110,12 @@ pub spec fn Zone.first_reaches(self, instant: Instant, wall_time: WallTime) -> B
   }
 }
 
+pub spec fn Zone.has_reached(self, now: Int, wall_time: WallTime) -> Bool {
+  any instant: Instant {
+    instant <= now and instant + @offset_at(instant) >= wall_time
+  }
+}
+
 // Returns each instant at which the clock shows `wall_time`, in no particular order. A skipped time
 // has none, and a repeated time has more than one.
 pub fn Zone.instants(self, wall_time: WallTime) -> List<Instant> {

@@ -16,6 +16,12 @@ pub data Period { first: time.Date, last: time.Date }
 
 pub fn Period.dates(self) -> List<time.Date> { @first.through(@last) }
 
+// The zone's clock has come to the period's first day, and not yet to the day after its last.
+pub spec fn Period.includes(self, zone: Zone, instant: Instant) -> Bool {
+  zone.has_reached(instant, clock.midnight(@first))
+    and not zone.has_reached(instant, clock.next_midnight(@last))
+}
+
 pub fn Period.start_in(self, zone: Zone) -> Instant { zone.reaches(clock.midnight(@first)) }
 
 // The first instant that's after the period.
@@ -66,14 +72,30 @@ pub spec fn Job.starts_for(self, zone: Zone, wall_time: WallTime, instant: Insta
   }
 }
 
+// Says whether a run starts at `instant`, which can be in any year.
+pub spec fn Job.starts_at(self, zone: Zone, instant: Instant) -> Bool {
+  any wall_time: WallTime {
+    @calendar.is_due_at(wall_time) and @starts_for(zone, wall_time, instant)
+  }
+}
+
 pub fn Job.resources_shared_with(self, other: Job) -> List<Text> {
   @resources.filter(resource => other.resources.has(resource))
 }
 
 pub fn Plan.zone_of(self, job: JobId) -> read Zone { @zones[@jobs[job].zone] }
 
+// No run takes longer than `minutes`, and no job accepts data that's older.
+pub spec fn Plan.is_within_reach(self, minutes: Int) -> Bool {
+  every job in @jobs {
+    job.takes.longest <= minutes and job.after.all(dependency => dependency.within <= minutes)
+  }
+}
+
 // The most minutes for which a run can matter after it starts.
-pub fn Plan.longest_reach(self) -> Int {
+pub fn Plan.longest_reach(self) -> Size {
+  claim @is_within_reach(result)
+
   var reach = 0
   for job in @jobs {
     reach = max(reach, job.takes.longest)

@@ -1,6 +1,6 @@
 // Expands each job's calendar into the instants at which its runs start.
 import time
-import ./clock { Instant, WallTime, Zone, is_ascending }
+import ./clock { Instant, WallTime, Zone, is_ascending, minutes_per_day }
 import ./plan { Job, JobId, Period, Plan }
 
 // `starts` also covers some time on each side of the checked year, since a run from December may
@@ -20,25 +20,78 @@ const max_days_apart = 2
 // When a run has no input, the report names the input's next run if it's within this many days.
 pub const days_ahead = 1
 
-pub fn expand_all(schedule: Plan) -> Timetables {
-  Timetables.filled_by(schedule.jobs, job => Timetable.new(schedule, job))
+// A clock is less than a day from UTC, so this holds every instant that's in the period in any
+// zone, along with the `reach` minutes before it and the day after it.
+pub spec fn is_near(period: Period, reach: Int, instant: Instant) -> Bool {
+  clock.midnight(period.first) - minutes_per_day - reach
+    <= instant
+    < clock.next_midnight(period.last) + 2 * minutes_per_day
 }
 
-pub fn Timetable.new(schedule: Plan, job: Job) -> Timetable {
-  zone = schedule.zones[job.zone]
-  Period { first, last } = widen(schedule.period, schedule.longest_reach())
-  due = job.calendar.due_times(first, last)
-  Timetable {
-    starts: start_instants(job, zone, due),
-    year_start: schedule.period.start_in(zone),
-    year_end: schedule.period.end_in(zone),
+// It has only real starts, it has all of those near the period, and its year is the job's.
+pub spec fn Timetable.is_of(self, job: Job, zone: Zone, period: Period, reach: Int) -> Bool {
+  every start in @starts { job.starts_at(zone, start) }
+    and every instant: Instant {
+      if is_near(period, reach, instant) and job.starts_at(zone, instant) { @starts.has(instant) }
+    }
+    and zone.first_reaches(@year_start, clock.midnight(period.first))
+    and zone.first_reaches(@year_end, clock.next_midnight(period.last))
+}
+
+// Each job has its own timetable, which goes back as far as any run can matter.
+pub spec fn is_expansion(timetables: Timetables, schedule: Plan) -> Bool {
+  timetables.size == schedule.jobs.size and any reach: Int {
+    schedule.is_within_reach(reach) and every index, job in schedule.jobs {
+      timetables.items[index].is_of(job, schedule.zones[job.zone], schedule.period, reach)
+    }
   }
+}
+
+pub fn expand_all(schedule: Plan) -> Timetables {
+  claim is_expansion(result, schedule)
+
+  reach = schedule.longest_reach()
+  Timetables.filled_by(
+    schedule.jobs,
+    job => Timetable.new(job, schedule.zones[job.zone], schedule.period, reach),
+  )
+}
+
+fn Timetable.new(job: Job, zone: Zone, period: Period, reach: Size) -> Timetable {
+  claim result.is_of(job, zone, period, reach)
+
+  Period { first, last } = widen(period, reach)
+  prove every wall_time: WallTime, instant: Instant {
+    if is_near(period, reach, instant) and job.starts_for(zone, wall_time, instant) {
+      clock.midnight(first) <= wall_time < clock.next_midnight(last)
+    }
+  } by {
+    starts_within_a_day(job, zone, wall_time, instant)
+  }
+
+  Timetable {
+    starts: start_instants(job, zone, job.calendar.due_times(first, last)),
+    year_start: period.start_in(zone),
+    year_end: period.end_in(zone),
+  }
+}
+
+// Even a late run starts within a day of what its wall time would mean in UTC.
+proof fn starts_within_a_day(job: Job, zone: Zone, wall_time: WallTime, instant: Instant) {
+  require job.starts_for(zone, wall_time, instant), instant > Int.min_value()
+  claim instant - minutes_per_day <= wall_time < instant + minutes_per_day
+
+  before: Instant = instant - 1
+  prove if zone.skips(wall_time) { before + zone.offset_at(before) < wall_time }
 }
 
 // Returns the dates that cover the period in any zone, `reach` minutes before it and `days_ahead`
 // after it.
 fn widen(period: Period, reach: Int) -> Period {
-  first = period.first.day_number() - reach.ceil_div(clock.minutes_per_day) - max_days_apart
+  claim clock.midnight(result.first) <= clock.midnight(period.first) - reach - 2 * minutes_per_day
+  claim clock.midnight(result.last) >= clock.midnight(period.last) + 3 * minutes_per_day
+
+  first = period.first.day_number() - reach.ceil_div(minutes_per_day) - max_days_apart
   last = period.last.day_number() + days_ahead + max_days_apart
   Period { first: time.Date.from_day_number(first), last: time.Date.from_day_number(last) }
 }

@@ -1,10 +1,7 @@
 import ./helpers { at, plan_with }
 import ./plan_file
 
-fn timetable(settings: Str) -> Timetable {
-  schedule = plan_with("job a; {settings}")
-  Timetable.new(schedule, schedule.jobs[0])
-}
+fn timetable(settings: Str) -> Timetable { expand_all(plan_with("job a; {settings}")).items[0] }
 
 // Returns the starts on this UTC date, as minutes after midnight.
 fn starts_on(date: Str, settings: Str) -> List<Int> {
@@ -46,5 +43,16 @@ test "a run from the year before is kept if it may still be going" {
 test "the first and last years that a file can name have room on both sides" {
   year = each("0003", "from 9997-12-31")
   schedule = plan_file.parse("year {year}\njob a\nat 0 0 1 6 *\nin UTC\ntakes 366d")
-  expect Timetable.new(schedule, schedule.jobs[0]).starts_in_year().size == 1
+  expect expand_all(schedule).items[0].starts_in_year().size == 1
+}
+
+test "runs are expanded as far back as any after line looks, wherever that line is" {
+  near = "after a within 1h;"
+  far = "after c within 40d;"
+  schedule = plan_with(
+    "job a; at 0 0 1 12 *; in UTC; takes 1m; job b; at @daily; in UTC; takes 1m;"
+      + each(near + far, far + near)
+      + "job c; at @daily; in UTC; takes 1m"
+  )
+  expect expand_all(schedule).items[0].starts.has(at("2026-12-01 00:00"))
 }
