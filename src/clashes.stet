@@ -1,9 +1,13 @@
 // Compares the jobs that can get in each other's way, and groups what goes wrong by its cause.
+part proofs/clashes
+
+import ./clock { Instant }
 import ./compare { Certainty, Occurrence }
 import ./patterns { Pattern }
 import ./plan { Dependency, JobId, Minutes, Plan }
 import ./readiness
-import ./timetable { Timetable, Timetables }
+import ./timetable { Timetables, is_expansion }
+import ./truth { Subject, is_overlap, is_whole_truth }
 
 // All the runs of `job` that go wrong in one way because of `other`. It has at least one tally.
 pub data Clash { job: JobId, other: JobId, cause: Cause, certain: Tally?, possible: Tally? }
@@ -20,33 +24,112 @@ pub data Tally { count: Int, first: Occurrence, patterns: List<Pattern> }
 // Two jobs that are being compared. The occurrences are runs of `job`.
 type Pair { schedule: read Plan, job: JobId, other: JobId }
 
-// A job can always overlap itself, but it only overlaps another if they share a resource.
 pub fn find_overlaps(schedule: Plan, timetables: Timetables) -> List<Clash> {
+  proved require is_expansion(timetables, schedule)
+  claim is_whole_truth(result, schedule, subject => is_overlap(subject))
+
   var found = List<Clash>()
-  for id: JobId, job in schedule.jobs {
-    for other_id: JobId, other in schedule.jobs {
-      if id != other_id and job.resources_shared_with(other).is_empty() { continue }
-      pair = Pair { schedule, job: id, other: other_id }
-      own = timetables[id]
-      others = timetables[other_id]
-      during = compare.starts_during(own.starts_in_year(), others.starts, other.takes)
-      pair.add_clash(
-        edit found,
-        if id == other_id { :overlaps_itself } else { :starts_during },
-        during,
-      )
-      if id < other_id {
-        pair.add_clash(edit found, :starts_together, same_starts(own, others))
-      }
-    }
+  for id: JobId, _ in schedule.jobs {
+    invariant is_whole_truth(
+      found,
+      schedule,
+      subject => is_overlap(subject) and Int(subject.job) < id,
+    )
+
+    found.append(overlaps_of(id, schedule, timetables))
   }
 
   most_urgent_first(found)
 }
 
+fn overlaps_of(job: JobId, schedule: Plan, timetables: Timetables) -> List<Clash> {
+  proved require is_expansion(timetables, schedule), Int(job) < schedule.jobs.size
+  claim is_whole_truth(result, schedule, subject => is_overlap(subject) and subject.job == job)
+
+  var found = List<Clash>()
+  for other: JobId, _ in schedule.jobs {
+    invariant is_whole_truth(
+      found,
+      schedule,
+      subject => is_overlap(subject) and subject.job == job and Int(subject.other) < other,
+    )
+
+    found.append(Pair { schedule, job, other }.overlaps(timetables))
+  }
+
+  found
+}
+
+// A job can always overlap itself, but it only overlaps another if they share a resource.
+fn Pair.overlaps(self, timetables: Timetables) -> List<Clash> {
+  proved require @is_ready(timetables)
+  claim is_whole_truth(
+    result,
+    @schedule,
+    subject => is_overlap(subject) and subject.job == @job and subject.other == @other,
+  )
+
+  if @job != @other and not @shares_resource() { return [] }
+  cause: Cause = if @job == @other { :overlaps_itself } else { :starts_during }
+  during = @clashes(cause, @starts_during(timetables, cause))
+  if @job >= @other { return during }
+  during + @clashes(:starts_together, @starts_together(timetables))
+}
+
+spec fn Pair.is_ready(self, timetables: Timetables) -> Bool {
+  is_expansion(timetables, @schedule)
+    and Int(@job) < @schedule.jobs.size
+    and Int(@other) < @schedule.jobs.size
+}
+
+spec fn Pair.subject(self, cause: Cause) -> Subject { Subject { job: @job, other: @other, cause } }
+
+fn Pair.shares_resource(self) -> Bool {
+  claim result == truth.share_resource(@schedule, @job, @other)
+
+  not @schedule.jobs[@job].resources_shared_with(@schedule.jobs[@other]).is_empty()
+}
+
+fn Pair.starts_during(self, timetables: Timetables, cause: Cause) -> List<Occurrence> {
+  proved require @is_ready(timetables)
+  proved require if @job == @other {
+    cause is :overlaps_itself
+  } else {
+    cause is :starts_during and truth.share_resource(@schedule, @job, @other)
+  }
+
+  claim lists(result, @schedule, @subject(cause))
+
+  starts = timetables[@job].starts_in_year()
+  others = timetables[@other].starts
+  takes = @schedule.jobs[@other].takes
+  proof sees_the_year(timetables, @schedule, @job)
+  proof sees_back(timetables, @schedule, @job, @other, takes.longest)
+  prove every start: Instant {
+    truth.happens(@schedule, @subject(cause), start, takes.shortest)
+      == (starts.has(start) and compare.is_during(start, others, takes.shortest))
+  }
+
+  prove every start: Instant {
+    truth.happens(@schedule, @subject(cause), start, takes.longest)
+      == (starts.has(start) and compare.is_during(start, others, takes.longest))
+  }
+
+  compare.starts_during(starts, others, takes)
+}
+
 // A shared start counts if it's in either job's year, so that their order in the file doesn't
 // matter.
-fn same_starts(a: Timetable, b: Timetable) -> List<Occurrence> {
+fn Pair.starts_together(self, timetables: Timetables) -> List<Occurrence> {
+  proved require @is_ready(timetables), @job < @other, truth.share_resource(@schedule, @job, @other)
+  claim lists(result, @schedule, @subject(:starts_together))
+
+  a = timetables[@job]
+  b = timetables[@other]
+  proof sees_the_year(timetables, @schedule, @job)
+  proof sees_the_year(timetables, @schedule, @other)
+  proof sees_back(timetables, @schedule, @job, @other, 0)
+  proof sees_back(timetables, @schedule, @other, @job, 0)
   starts = a.starts_between(min(a.year_start, b.year_start), max(a.year_end, b.year_end))
   compare.starts_together(starts, b.starts)
 }
@@ -62,25 +145,48 @@ pub fn find_early_starts(schedule: Plan, timetables: Timetables) -> List<Clash> 
       unfinished =
         readiness.with_unfinished_input(starts, inputs, schedule.jobs[input].takes, within)
       pair = Pair { schedule, job: id, other: input }
-      pair.add_clash(edit found, :input_missing(within), missing)
-      pair.add_clash(edit found, :input_unfinished, unfinished)
+      found.append(pair.clashes(:input_missing(within), missing))
+      found.append(pair.clashes(:input_unfinished, unfinished))
     }
   }
 
   most_urgent_first(found)
 }
 
-fn Pair.add_clash(self, edit found: List<Clash>, cause: Cause, occurrences: [Occurrence]) {
+// Returns one clash, or none if there are no occurrences.
+fn Pair.clashes(self, cause: Cause, occurrences: [Occurrence]) -> List<Clash> {
   proved require compare.is_each_once_in_order(occurrences)
+  claim if lists(occurrences, @schedule, @subject(cause)) {
+    is_whole_truth(result, @schedule, subject => subject == @subject(cause))
+  }
 
-  if occurrences.is_empty() { return }
-  found.push(Clash {
-    job: @job,
-    other: @other,
-    cause,
-    certain: @tally(occurrences, :certain),
-    possible: @tally(occurrences, :possible),
-  })
+  if occurrences.is_empty() { return [] }
+  proof if lists(occurrences, @schedule, @subject(cause)) {
+    counts_agree(occurrences, @schedule, @subject(cause), :certain)
+    counts_agree(occurrences, @schedule, @subject(cause), :possible)
+  }
+
+  [
+    Clash {
+      job: @job,
+      other: @other,
+      cause,
+      certain: @tally(occurrences, :certain),
+      possible: @tally(occurrences, :possible),
+    },
+  ]
+}
+
+// `occurrences` are all the runs that go wrong in this way, in order and with the right certainty.
+spec fn lists(occurrences: [Occurrence], schedule: Plan, subject: Subject) -> Bool {
+  compare.is_each_once_in_order(occurrences)
+    and every found in occurrences {
+      truth.verdict(schedule, subject, found.start) == found.certainty
+    }
+    and every start: Instant {
+      truth.verdict(schedule, subject, start) is none
+        or occurrences.any(found => found.start == start)
+    }
 }
 
 fn Pair.tally(self, occurrences: [Occurrence], certainty: Certainty) -> Tally? {
@@ -106,6 +212,8 @@ fn Pair.tally(self, occurrences: [Occurrence], certainty: Certainty) -> Tally? {
 
 // Causes with a certain occurrence come first, and each group is in order of time.
 fn most_urgent_first(found: [Clash]) -> List<Clash> {
+  claim is_permutation(result, found)
+
   found.sorted_by(clash => {
     leading = clash.certain else clash.possible else panic("a clash has a tally")
     (clash.certain is none, leading.first.start)

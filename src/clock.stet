@@ -168,6 +168,16 @@ proof fn shown_or_jumped_over(zone: Zone, now: Instant, wall_time: WallTime) {
   }
 }
 
+pub proof fn reached_within_a_day(zone: Zone, instant: Instant, wall_time: WallTime) {
+  require zone.first_reaches(instant, wall_time)
+  claim wall_time - minutes_per_day < instant < wall_time + minutes_per_day
+
+  if instant > Int.min_value() {
+    before: Instant = instant - 1
+    prove before + zone.offset_at(before) < wall_time
+  }
+}
+
 pub fn midnight(date: time.Date) -> WallTime { date.day_number() * minutes_per_day }
 
 pub fn next_midnight(date: time.Date) -> WallTime { midnight(date) + minutes_per_day }

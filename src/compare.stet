@@ -21,7 +21,7 @@ pub fn still_running(other_start: Instant, takes: Durations, start: Instant) -> 
   }
 }
 
-spec fn is_during(start: Instant, others: [Instant], minutes: Int) -> Bool {
+pub spec fn is_during(start: Instant, others: [Instant], minutes: Int) -> Bool {
   any other in others { other < start < other + minutes }
 }
 

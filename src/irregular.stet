@@ -70,7 +70,7 @@ pub fn find(schedule: Plan) -> List<Irregularity> {
 
   var found = List<Irregularity>()
   for id: JobId, job in schedule.jobs {
-    invariant is_whole_truth(found, schedule, Int(id))
+    invariant is_whole_truth(found, schedule, id)
 
     found.append(of_job(id, job, schedule.zone_of(id), schedule.period))
   }

@@ -11,8 +11,9 @@ pub type Minutes = Int where 1 <= it <= max_minutes
 // How long a run can take.
 pub data Durations { shortest: Minutes, longest: Minutes } where shortest <= longest
 
-// The dates to check, both included. Each job reads them on its own zone's calendar.
-pub data Period { first: time.Date, last: time.Date }
+// The dates to check, both included. Each job reads them on its own zone's calendar. There are at
+// least two, so that the periods of any two zones overlap.
+pub data Period { first: time.Date, last: time.Date } where first.day_number() < last.day_number()
 
 pub fn Period.dates(self) -> List<time.Date> { @first.through(@last) }
 

@@ -66,7 +66,7 @@ fn Timetable.new(job: Job, zone: Zone, period: Period, reach: Size) -> Timetable
       clock.midnight(first) <= wall_time < clock.next_midnight(last)
     }
   } by {
-    starts_within_a_day(job, zone, wall_time, instant)
+    if zone.skips(wall_time) { clock.reached_within_a_day(zone, instant, wall_time) }
   }
 
   Timetable {
@@ -74,15 +74,6 @@ fn Timetable.new(job: Job, zone: Zone, period: Period, reach: Size) -> Timetable
     year_start: period.start_in(zone),
     year_end: period.end_in(zone),
   }
-}
-
-// Even a late run starts within a day of what its wall time would mean in UTC.
-proof fn starts_within_a_day(job: Job, zone: Zone, wall_time: WallTime, instant: Instant) {
-  require job.starts_for(zone, wall_time, instant), instant > Int.min_value()
-  claim instant - minutes_per_day <= wall_time < instant + minutes_per_day
-
-  before: Instant = instant - 1
-  prove if zone.skips(wall_time) { before + zone.offset_at(before) < wall_time }
 }
 
 // Returns the dates that cover the period in any zone, `reach` minutes before it and `days_ahead`
