@@ -4,7 +4,7 @@ part proofs/clashes
 import ./clock { Instant }
 import ./compare { Certainty, Occurrence }
 import ./patterns { Pattern }
-import ./plan { Dependency, JobId, Minutes, Plan }
+import ./plan { JobId, Minutes, Plan }
 import ./readiness
 import ./timetable { Timetables, is_expansion }
 import ./truth { Subject, is_overlap, is_whole_truth }
@@ -105,14 +105,11 @@ fn Pair.starts_during(self, timetables: Timetables, cause: Cause) -> List<Occurr
   takes = @schedule.jobs[@other].takes
   proof sees_the_year(timetables, @schedule, @job)
   proof sees_back(timetables, @schedule, @job, @other, takes.longest)
-  prove every start: Instant {
-    truth.happens(@schedule, @subject(cause), start, takes.shortest)
-      == (starts.has(start) and compare.is_during(start, others, takes.shortest))
-  }
-
-  prove every start: Instant {
-    truth.happens(@schedule, @subject(cause), start, takes.longest)
-      == (starts.has(start) and compare.is_during(start, others, takes.longest))
+  prove every start: Instant, minutes: Minutes {
+    if minutes <= takes.longest {
+      truth.happens(@schedule, @subject(cause), start, minutes)
+        == (starts.has(start) and compare.is_during(start, others, minutes))
+    }
   }
 
   compare.starts_during(starts, others, takes)
@@ -135,37 +132,110 @@ fn Pair.starts_together(self, timetables: Timetables) -> List<Occurrence> {
 }
 
 pub fn find_early_starts(schedule: Plan, timetables: Timetables) -> List<Clash> {
+  proved require is_expansion(timetables, schedule)
+  claim is_whole_truth(result, schedule, subject => not is_overlap(subject))
+
   var found = List<Clash>()
-  for id: JobId, job in schedule.jobs {
-    starts = timetables[id].starts_in_year()
-    for dependency in job.after {
-      Dependency { input, within } = dependency
-      inputs = timetables[input].starts
-      missing = readiness.without_input(starts, inputs, within)
-      unfinished =
-        readiness.with_unfinished_input(starts, inputs, schedule.jobs[input].takes, within)
-      pair = Pair { schedule, job: id, other: input }
-      found.append(pair.clashes(:input_missing(within), missing))
-      found.append(pair.clashes(:input_unfinished, unfinished))
-    }
+  for id: JobId, _ in schedule.jobs {
+    invariant is_whole_truth(
+      found,
+      schedule,
+      subject => not is_overlap(subject) and Int(subject.job) < id,
+    )
+
+    found.append(early_starts_of(id, schedule, timetables))
   }
 
   most_urgent_first(found)
 }
 
+fn early_starts_of(job: JobId, schedule: Plan, timetables: Timetables) -> List<Clash> {
+  proved require is_expansion(timetables, schedule), Int(job) < schedule.jobs.size
+  claim is_whole_truth(result, schedule, subject => not is_overlap(subject) and subject.job == job)
+
+  lines = schedule.jobs[job].after
+  var found = List<Clash>()
+  for index, line in lines {
+    invariant is_whole_truth(
+      found,
+      schedule,
+      subject => not is_overlap(subject)
+        and subject.job == job
+        and lines[..index].any(done => done.input == subject.other),
+    )
+
+    found.append(Pair { schedule, job, other: line.input }.early_starts(timetables, line.within))
+  }
+
+  found
+}
+
+fn Pair.early_starts(self, timetables: Timetables, within: Minutes) -> List<Clash> {
+  proved require @is_ready(timetables), @is_after(within)
+  claim is_whole_truth(
+    result,
+    @schedule,
+    subject => not is_overlap(subject) and subject.job == @job and subject.other == @other,
+  )
+
+  @clashes(:input_missing(within), @without_input(timetables, within))
+    + @clashes(:input_unfinished, @with_unfinished_input(timetables, within))
+}
+
+spec fn Pair.is_after(self, within: Minutes) -> Bool {
+  @schedule.jobs.get(Int(@job)) is some(job)
+    and job.after.any(line => line.input == @other and line.within == within)
+}
+
+fn Pair.without_input(self, timetables: Timetables, within: Minutes) -> List<Occurrence> {
+  proved require @is_ready(timetables), @is_after(within)
+  claim lists(result, @schedule, @subject(:input_missing(within)))
+
+  starts = timetables[@job].starts_in_year()
+  inputs = timetables[@other].starts
+  proof sees_the_year(timetables, @schedule, @job)
+  proof sees_back(timetables, @schedule, @job, @other, within)
+  prove every start: Instant {
+    truth.verdict(@schedule, @subject(:input_missing(within)), start)
+      == if starts.has(start) and not readiness.has_recent_input(start, inputs, within) {
+        some(Certainty.certain)
+      } else {
+        none
+      }
+  }
+
+  readiness.without_input(starts, inputs, within)
+}
+
+fn Pair.with_unfinished_input(self, timetables: Timetables, within: Minutes) -> List<Occurrence> {
+  proved require @is_ready(timetables), @is_after(within)
+  claim lists(result, @schedule, @subject(:input_unfinished))
+
+  starts = timetables[@job].starts_in_year()
+  inputs = timetables[@other].starts
+  takes = @schedule.jobs[@other].takes
+  proof sees_the_year(timetables, @schedule, @job)
+  proof sees_back(timetables, @schedule, @job, @other, max(within, takes.longest))
+  prove every start: Instant, minutes: Minutes {
+    if minutes <= takes.longest {
+      truth.happens(@schedule, @subject(:input_unfinished), start, minutes)
+        == (starts.has(start)
+          and readiness.has_recent_input(start, inputs, within)
+          and readiness.is_input_running(start, inputs, minutes))
+    }
+  }
+
+  readiness.with_unfinished_input(starts, inputs, takes, within)
+}
+
 // Returns one clash, or none if there are no occurrences.
 fn Pair.clashes(self, cause: Cause, occurrences: [Occurrence]) -> List<Clash> {
-  proved require compare.is_each_once_in_order(occurrences)
-  claim if lists(occurrences, @schedule, @subject(cause)) {
-    is_whole_truth(result, @schedule, subject => subject == @subject(cause))
-  }
+  proved require lists(occurrences, @schedule, @subject(cause))
+  claim is_whole_truth(result, @schedule, subject => subject == @subject(cause))
 
   if occurrences.is_empty() { return [] }
-  proof if lists(occurrences, @schedule, @subject(cause)) {
-    counts_agree(occurrences, @schedule, @subject(cause), :certain)
-    counts_agree(occurrences, @schedule, @subject(cause), :possible)
-  }
-
+  proof counts_agree(occurrences, @schedule, @subject(cause), :certain)
+  proof counts_agree(occurrences, @schedule, @subject(cause), :possible)
   [
     Clash {
       job: @job,

@@ -47,13 +47,19 @@ pub data Job {
   zone: ZoneId,
   takes: Durations,
   resources: List<Text>,  // Each is in the form of `unicode.name_key`, so that case doesn't matter.
-  after: List<Dependency> = [],
+  after: Dependencies = [],
   if_skipped: IfSkipped = :drop,
   if_repeated: IfRepeated = :twice,
 }
 
 // Each run needs the data from a run of `input` that started at most `within` minutes earlier.
 pub data Dependency { input: JobId, within: Minutes }
+
+// Each job is named at most once.
+pub type Dependencies = List<Dependency>
+  where every j in 0..it.size {
+    every i in 0..j { it[i].input != it[j].input }
+  }
 
 // What the job's scheduler does about a run that's due at a skipped time. `late` starts it as soon
 // as the clocks have jumped.

@@ -5,11 +5,11 @@ import ./compare { Occurrence, is_each_once_in_order }
 import ./plan { Durations, Minutes }
 import ./timetable
 
-spec fn has_recent_input(start: Instant, inputs: [Instant], within: Int) -> Bool {
+pub spec fn has_recent_input(start: Instant, inputs: [Instant], within: Int) -> Bool {
   any input in inputs { start - within <= input <= start }
 }
 
-spec fn is_input_running(start: Instant, inputs: [Instant], minutes: Int) -> Bool {
+pub spec fn is_input_running(start: Instant, inputs: [Instant], minutes: Int) -> Bool {
   any input in inputs { input <= start < input + minutes }
 }
 
