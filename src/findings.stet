@@ -1,8 +1,10 @@
 // Everything that checking a plan finds.
 import ./clashes { Clash }
+import ./clock { Instant, WallTime }
 import ./irregular { Irregularity }
-import ./plan { JobId, Plan }
+import ./plan { Dependency, JobId, Plan }
 import ./timetable
+import ./truth { Subject }
 
 pub data Findings {
   run_counts: SideTable<JobId, Int>,
@@ -12,6 +14,14 @@ pub data Findings {
 }
 
 pub fn find(schedule: Plan) -> Findings {
+  claim irregular.is_whole_truth(result.irregularities, schedule, schedule.jobs.size)
+  claim truth.is_whole_truth(result.overlaps, schedule, subject => truth.is_overlap(subject))
+  claim truth.is_whole_truth(
+    result.early_starts,
+    schedule,
+    subject => not truth.is_overlap(subject),
+  )
+
   timetables = timetable.expand_all(schedule)
   Findings {
     run_counts: SideTable<JobId, Int>.filled_by(
@@ -26,3 +36,97 @@ pub fn find(schedule: Plan) -> Findings {
 
 // The number of causes.
 pub fn Findings.count(self) -> Int { @irregularities.size + @overlaps.size + @early_starts.size }
+
+// The harms to avoid. The first is to pass a plan in which two runs can hold a resource in the same
+// minute, or a job can run twice at once. `a`'s run is the one that starts later, if either does.
+pub proof fn a_clean_plan_has_no_overlap(
+  schedule: Plan,
+  a: JobId,
+  a_start: Instant,
+  b: JobId,
+  b_start: Instant,
+  b_minutes: Int,
+  resource: Text,
+) {
+  require Int(a) < schedule.jobs.size, truth.starts_at(schedule, a, a_start)
+  require Int(b) < schedule.jobs.size, truth.starts_at(schedule, b, b_start)
+  require truth.is_in_year(schedule, a, a_start), b_minutes <= schedule.jobs[b].takes.longest
+  require b_start <= a_start < b_start + b_minutes
+  require if a == b {
+    a_start != b_start
+  } else {
+    schedule.jobs[a].resources.has(resource) and schedule.jobs[b].resources.has(resource)
+  }
+
+  claim if find(schedule) returns found { found.count() > 0 }
+
+  subject = if a == b {
+    Subject { job: a, other: b, cause: :overlaps_itself }
+  } else if a_start != b_start {
+    Subject { job: a, other: b, cause: :starts_during }
+  } else if a < b {
+    Subject { job: a, other: b, cause: :starts_together }
+  } else {
+    Subject { job: b, other: a, cause: :starts_together }
+  }
+
+  prove truth.verdict(schedule, subject, a_start) is not none
+}
+
+// The second is to pass one in which a run can lack its data: the input has a recent run, and every
+// run of it so far has ended, however slow it was.
+pub proof fn a_clean_plan_has_its_data(
+  schedule: Plan,
+  job: JobId,
+  start: Instant,
+  line: Dependency,
+) {
+  require Int(job) < schedule.jobs.size, schedule.jobs[job].after.has(line)
+  require truth.starts_at(schedule, job, start), truth.is_in_year(schedule, job, start)
+  claim if find(schedule) returns found {
+    found.count() > 0
+      or (truth.starts_between(schedule, line.input, start - line.within, start)
+        and every input: Instant {
+          if input <= start and truth.starts_at(schedule, line.input, input) {
+            input + schedule.jobs[line.input].takes.longest <= start
+          }
+        })
+  }
+
+  missing = truth.verdict(
+    schedule,
+    Subject { job, other: line.input, cause: :input_missing(line.within) },
+    start,
+  )
+  unfinished =
+    truth.verdict(schedule, Subject { job, other: line.input, cause: :input_unfinished }, start)
+  prove missing is not none
+    or truth.starts_between(schedule, line.input, start - line.within, start)
+  prove missing is not none
+    or unfinished is not none
+    or not truth.starts_between(
+      schedule,
+      line.input,
+      start - schedule.jobs[line.input].takes.longest + 1,
+      start,
+    )
+}
+
+// The third is to pass one in which a run is due at a time that its clock doesn't show just once.
+pub proof fn a_clean_plan_keeps_its_times(schedule: Plan, id: JobId, due: WallTime) {
+  require Int(id) < schedule.jobs.size, schedule.jobs[id].calendar.is_due_at(due)
+  require clock.midnight(schedule.period.first) <= due < clock.next_midnight(schedule.period.last)
+
+  spec zone = schedule.zone_of(id)
+  claim if find(schedule) returns found {
+    found.count() > 0 or not (zone.skips(due) or zone.repeats(due))
+  }
+
+  prove if zone.skips(due) {
+    irregular.befalls(:skipped_time, schedule.jobs[id], zone, schedule.period)
+  }
+
+  prove if zone.repeats(due) {
+    irregular.befalls(:repeated_time, schedule.jobs[id], zone, schedule.period)
+  }
+}
