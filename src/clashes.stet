@@ -204,7 +204,18 @@ fn Pair.without_input(self, timetables: Timetables, within: Minutes) -> List<Occ
       }
   }
 
-  readiness.without_input(starts, inputs, within)
+  missing = readiness.without_input(starts, inputs, within)
+
+  // Without this step, the proof needs the longer search.
+  prove every found in missing {
+    truth.names_right_run(@schedule, @subject(:input_missing(within)), found)
+  } by {
+    prove truth.is_in_year(@schedule, @job, found.start)
+    prove not truth.starts_at(@schedule, @other, found.start)
+    next_input_is_real(timetables, @schedule, @subject(:input_missing(within)), found)
+  }
+
+  missing
 }
 
 fn Pair.with_unfinished_input(self, timetables: Timetables, within: Minutes) -> List<Occurrence> {
@@ -252,6 +263,7 @@ spec fn lists(occurrences: [Occurrence], schedule: Plan, subject: Subject) -> Bo
   compare.is_each_once_in_order(occurrences)
     and every found in occurrences {
       truth.verdict(schedule, subject, found.start) == found.certainty
+        and truth.names_right_run(schedule, subject, found)
     }
     and every start: Instant {
       truth.verdict(schedule, subject, start) is none

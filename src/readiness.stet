@@ -39,6 +39,7 @@ pub fn without_input(starts: [Instant], inputs: [Instant], within: Minutes) -> L
     starts.has(found.start)
       and not has_recent_input(found.start, inputs, within)
       and found.certainty is :certain
+      and is_next_input(found.other_start, found.start, inputs)
   }
 
   var occurrences = List<Occurrence>()
@@ -55,7 +56,19 @@ pub fn without_input(starts: [Instant], inputs: [Instant], within: Minutes) -> L
   occurrences
 }
 
+pub spec fn is_next_input(next: Instant?, start: Instant, inputs: [Instant]) -> Bool {
+  match next {
+    none => inputs.all(input => not start < input <= start + clock.minutes_per_day)
+    some(first) => inputs.has(first)
+      and start < first <= start + clock.minutes_per_day
+      and inputs.all(input => not start < input < first)
+  }
+}
+
 fn next_input(start: Instant, inputs: [Instant]) -> Instant? {
+  proved require is_ascending(inputs)
+  claim is_next_input(result, start, inputs)
+
   next = try inputs.get(inputs.partition_point(input => input <= start))
   if next - start <= timetable.days_ahead * clock.minutes_per_day { next } else { none }
 }
@@ -80,6 +93,9 @@ pub fn with_unfinished_input(
       and has_recent_input(found.start, inputs, within)
       and is_input_running(found.start, inputs, takes.longest)
       and (found.certainty is :certain) == is_input_running(found.start, inputs, takes.shortest)
+      and found.other_start is some(input)
+      and inputs.has(input)
+      and input <= found.start < input + takes.longest
   }
 
   var occurrences = List<Occurrence>()

@@ -2,7 +2,7 @@
 // claims in clashes.stet hold the findings to it, so it mustn't share their code or their margins.
 import ./clashes { Cause, Clash, Tally }
 import ./clock { Instant, minutes_per_day }
-import ./compare { Certainty }
+import ./compare { Certainty, Occurrence }
 import ./plan { JobId, Plan }
 
 // What a clash is about: the runs of `job` that go wrong in one way because of `other`.
@@ -105,6 +105,24 @@ pub proof fn year_is_near(schedule: Plan, id: JobId, instant: Instant) {
   }
 }
 
+// The run that's named beside an occurrence is real. If the input is missing, it's the input's next
+// run within a day, and there's none only if it has none. Otherwise it can still be going.
+pub spec fn names_right_run(schedule: Plan, subject: Subject, found: Occurrence) -> Bool {
+  other = schedule.jobs.get(Int(subject.other)) else return false
+  is_missing = subject.cause is :input_missing(_)
+  day_later = found.start + minutes_per_day
+  match found.other_start {
+    none => is_missing and not starts_between(schedule, subject.other, found.start, day_later)
+    some(named) => starts_at(schedule, subject.other, named)
+      and if is_missing {
+        found.start < named <= day_later
+          and not starts_between(schedule, subject.other, found.start, named - 1)
+      } else {
+        named <= found.start < named + other.takes.longest
+      }
+  }
+}
+
 // There's a tally just if some run has this verdict, and it has their number and the first of them.
 pub spec fn is_tally_of(
   schedule: Plan,
@@ -115,8 +133,10 @@ pub spec fn is_tally_of(
   starts = occurrences(schedule, subject, certainty)
   match tally {
     none => starts.size == 0
-    some(Tally { count, first, .. }) =>
-      count == starts.size and starts.first() == first.start and first.certainty == certainty
+    some(Tally { count, first, .. }) => count == starts.size
+      and starts.first() == first.start
+      and first.certainty == certainty
+      and names_right_run(schedule, subject, first)
   }
 }
 

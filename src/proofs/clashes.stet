@@ -62,3 +62,19 @@ proof fn sees_back(timetables: Timetables, schedule: Plan, job: JobId, other: Jo
     truth.year_is_near(schedule, job, start)
   }
 }
+
+proof fn next_input_is_real(
+  timetables: Timetables,
+  schedule: Plan,
+  subject: Subject,
+  found: Occurrence,
+) {
+  require is_expansion(timetables, schedule), subject.cause is :input_missing(_)
+  require Int(subject.job) < schedule.jobs.size, Int(subject.other) < schedule.jobs.size
+  require truth.is_in_year(schedule, subject.job, found.start)
+  require not truth.starts_at(schedule, subject.other, found.start)
+  require readiness.is_next_input(found.other_start, found.start, timetables[subject.other].starts)
+  claim truth.names_right_run(schedule, subject, found)
+
+  sees_back(timetables, schedule, subject.job, subject.other, 0)
+}
