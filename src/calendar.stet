@@ -143,7 +143,24 @@ fn days_left_in_month(date: time.Date) -> Int {
   time.days_in_month(date.year, date.month) - date.day
 }
 
+spec fn is_later_in_month(later: time.Date, date: time.Date) -> Bool {
+  later.year_month() == date.year_month() and later.day > date.day
+}
+
 fn DayRule.matches(self, date: time.Date) -> Bool {
+  claim if self is :last_day {
+    result == every other: time.Date { not is_later_in_month(other, date) }
+  }
+
+  claim if self is :last_working_day {
+    result
+      == (time.weekday_of(date) <= 5 and every other: time.Date {
+        not is_later_in_month(other, date) or time.weekday_of(other) > 5
+      })
+  }
+
+  proof days_later(date, 1)
+  proof days_later(date, 3)
   match self {
     :among(span) => span.has(date.day)
     :last_day => days_left_in_month(date) == 0
@@ -156,11 +173,32 @@ fn DayRule.matches(self, date: time.Date) -> Bool {
 }
 
 fn WeekdayRule.matches(self, date: time.Date) -> Bool {
+  claim if self is :last(weekday) {
+    result
+      == (time.weekday_of(date) % 7 == weekday and every other: time.Date {
+        not is_later_in_month(other, date) or time.weekday_of(other) % 7 != weekday
+      })
+  }
+
+  proof days_later(date, 7)
   today = date.weekday() % 7
   match self {
     :among(span) => span.has(today) or span.has(date.weekday())
     :last(weekday) => weekday == today and days_left_in_month(date) < 7
     :nth(weekday, week) => weekday == today and date.day.ceil_div(7) == week
+  }
+}
+
+proof fn days_later(date: time.Date, days: Size) {
+  claim if date.day + days <= time.month_length(date.year, date.month) {
+    any other: time.Date {
+      other.year_month() == date.year_month() and other.day == date.day + days
+    }
+  }
+
+  if date.day + days <= time.month_length(date.year, date.month) {
+    other = time.Date { ..date, day: date.day + days }
+    prove other.year_month() == date.year_month()
   }
 }
 
