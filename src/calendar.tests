@@ -35,6 +35,53 @@ test "agrees with the library's cron" {
     "0 6 * * 0#5",
     "0 6 * * 2#1",
   )
+  expect_library_agrees(expression)
+}
+
+// One item of a field's list. Its numbers are wrapped into the field's range.
+type Item = star(step: u8?) | from(u8, step: u8?) | range(u8, u8, step: u8?)
+
+fn field_text(first: Item, second: Item?, low: Int, high: Int) -> Text {
+  text = first.text_between(low, high)
+  if second is some(item) { "{text},{item.text_between(low, high)}" } else { text }
+}
+
+fn Item.text_between(self, low: Int, high: Int) -> Text {
+  size = high - low + 1
+  (values, step) = match self {
+    :star(step) => ("*", step)
+    :from(first, step) => ("{low + first % size}", step)
+    :range(a, b, step) => ("{low + min(a % size, b % size)}-{low + max(a % size, b % size)}", step)
+  }
+
+  if step is some(number) { "{values}/{1 + number % high}" } else { values }
+}
+
+test "agrees with the library's cron on generated days, months and weekdays" (
+  day: (Item, Item?),
+  month: (Item, Item?),
+  weekday: (Item, Item?),
+) {
+  days = field_text(day.0, day.1, 1, 31)
+  months = field_text(month.0, month.1, 1, 12)
+  expect_library_agrees("0 6 {days} {months} {field_text(weekday.0, weekday.1, 0, 7)}")
+}
+
+test "agrees with the library's cron on generated minutes and hours" (
+  minute: (Item, Item?),
+  hour: (Item, Item?),
+) {
+  minutes = field_text(minute.0, minute.1, 0, 59)
+  expect_library_agrees("{minutes} {field_text(hour.0, hour.1, 0, 23)} 29 2 *")
+}
+
+test "agrees with the library's cron on each weekday's place in a month" {
+  weekday = each("sun", "mon", "tue", "wed", "thu", "fri", "sat", "7")
+  expect_library_agrees("0 6 * * {weekday}{each("", "L", "#1", "#2", "#3", "#4", "#5")}")
+}
+
+// Compares the due times in 2027 and in 2028, which is a leap year.
+fn expect_library_agrees(expression: Str) {
   reference = zone.parse_cron(expression)
   var expected = List<Int>(), now = Moment.from_seconds(at("2026-12-31 23:59") * 60)
   while reference.next(zone.Zone.new_utc(), now) is some(next)
