@@ -103,9 +103,81 @@ test "a mistake is refused with its line" {
     ("01:00 to", "01:60 to", 11, "'01:60' isn't a time from 00:00 to 24:00"),
     ("to +01:00", "to 02:00", 11, "'02:00' isn't an offset from UTC like +01:00 or -05:00"),
     ("to +01:00", "to +00:00", 11, "the offset is +00:00 already"),
+    (
+      "year 2027",
+      "year to 2027-04-01",
+      1,
+      "expected a line like 'year 2027' or 'year from 2027-04-01'",
+    ),
+    ("year 2027", "year 0002", 1, "the year has to be from 3 to 9997"),
+    ("year 2027", "year 9998", 1, "the year has to be from 3 to 9997"),
+    ("fri#2", "fri#x", 3, "the week after # has to be 1 to 5"),
+    ("fri#2", "fri#0", 3, "the week after # has to be 1 to 5"),
+    ("30 1", "30 */x", 3, "the step in '*/x' has to be 1 to 23"),
+    ("01:00 to", "0100 to", 11, "'0100' isn't a time from 00:00 to 24:00"),
+    ("01:00 to", "01:5 to", 11, "'01:5' isn't a time from 00:00 to 24:00"),
+    ("01:00 to", "24:01 to", 11, "'24:01' isn't a time from 00:00 to 24:00"),
+    ("10-31 02:00", "03-28 02:00", 12, "a change has to be later than the one before it"),
     ("10-31", "01-31", 12, "a change has to be later than the one before it"),
   )
   expect parse(sample.replace(good, bad)) fails Mistake { line_number, reason }
+}
+
+// Every kind of line, with a comment and a blank line so that those have to be counted too.
+const every_line: [Str] = [
+  "# nightly",
+  "year from 2027-04-01",
+  "",
+  "job export",
+  "at 30 1 L jan-nov fri#2",
+  "in London",
+  "takes 20m to 1h30m",
+  "uses db",
+  "after load within 6h",
+  "if-skipped late",
+  "if-repeated once",
+  "zone London",
+  "offset +00:00",
+  "change 2027-10-31 02:00 to -01:00",
+  "job load",
+  "at @daily",
+  "in UTC",
+  "takes 1m",
+]
+
+// Expects the file to be refused at this line if it's changed to `text`.
+fn expect_refused(index: Int, text: Str, line_number: Int) {
+  var lines = every_line.map(line => "{line}")
+  expect parse(lines.join("\n")) succeeds
+  lines[index] = text
+  expect parse(lines.join("\n")) fails Mistake { line_number: some(line_number), .. }
+}
+
+// A resource, a job or a zone can have any name.
+fn takes_any_name(keyword: Str) -> Bool { keyword is "uses" | "job" | "zone" }
+
+test "a slip in any word is refused with its line" {
+  for index, line in every_line {
+    words = line.words().map(word => "{word}")
+    if words.is_empty() or words[0] == "#" { continue }
+    for position, word in words {
+      if position > 0 and takes_any_name(words[0]) { continue }
+      for slip in ["{word}x", "x{word}", "{word} x", ""] {
+        if words[0] == "uses" and slip == "uses x" { continue }
+        var changed = copy words
+        changed[position] = slip
+        expect_refused(index, changed.join(" "), index + 1)
+      }
+    }
+  }
+}
+
+test "a setting that's given twice is refused at the second" {
+  for index, line in every_line {
+    keyword = line.words().first() else continue
+    if keyword == "#" or takes_any_name(keyword) { continue }
+    expect_refused(index, "{line}\n{line}", index + 2)
+  }
 }
 
 expect parse("") fails Mistake { line_number: none, reason: "a line like 'year 2027' is missing" }
