@@ -55,6 +55,12 @@ test "a run from the old year can overlap one in the new, and certain causes com
   expect overlap_counts(jobs) == [("c a", :starts_during, 1, 0), ("b a", :starts_during, 0, 1)]
 }
 
+test "causes are in order of their first certain occurrence, and not of the file" {
+  jobs = "job a; at 0,1 0 1 9 *; in UTC; takes 2m; job b; at 0,1 0 1 2 *; in UTC; takes 1m to 2m;"
+    + "job c; at 0,1 0 1 6 *; in UTC; takes 2m; job d; at 0,1 0 1 1 *; in UTC; takes 1m to 2m"
+  expect overlap_counts(jobs).map(summary => summary.0) == ["c c", "a a", "d d", "b b"]
+}
+
 test "a shared start at New Year counts whichever job is listed first" {
   a = "job a; at 0 20 31 12 *; in New_York; takes 1m; uses db;"
   b = "job b; at 0 1 1 1 *; in UTC; takes 1m; uses db;"

@@ -116,6 +116,20 @@ test "reports each kind of early start" with scenarios {
   )
 }
 
+test "says when a cause only comes with a clock change" with scenarios {
+  with_tool(
+    () => expect_findings(
+      "job a; at 30 1 * * *; in New_York; takes 1h to 90m; job b; at 0 3 * * *; in New_York; takes 1m; after a within 6h",
+      """
+        b starts before a has finished
+          certain: 1 time, first on Sun 2027-03-14 03:00 New_York (07:00 UTC)
+            a started 30m earlier, at 01:30 New_York, and takes 1h to 1h30m.
+            Only within a day of a clock change.
+        """,
+    )
+  )
+}
+
 // load's date is three days after bill's, though it starts less than a day later.
 test "an input's next run is named even if it's in the next year and far to the east"
     with scenarios {

@@ -12,6 +12,12 @@ test "starts within a day of a change are put down to it" {
   expect patterns(["2027-03-27 00:59", "2027-03-29 01:00"], utc).is_empty()
 }
 
+test "so are starts within a day of a change in the other job's zone" {
+  var new_york = Zone.new("New_York", -300)
+  expect new_york.add_change(at("2027-03-14 02:00"), -240)
+  expect patterns(["2027-03-14 12:00", "2027-03-28 12:00"], new_york) == [:near_clock_change]
+}
+
 test "the gap between two zones is named only if it varies" {
   summer = ["2027-06-10 12:00", "2027-07-10 12:00"]
   expect patterns(summer, utc) == [:zones_apart(60)]

@@ -55,6 +55,7 @@ test "a change can be at the end of a day, and to an offset that isn't whole hou
 test "a duration is in whole minutes, from one minute to a year" {
   line = Line { number: 1, keyword: "takes", values: [] }
   expect parse_minutes(line, "1d2h3m") == 1563 and parse_minutes(line, "366d") == 527_040
+  expect parse_minutes(line, "527040m") == 527_040
   bad = each("0m", "5", "30s", "1.5h", "-5m", "m", "5m1h", "1h1h", "366d1m", "9223372036854775807d")
   expect parse_minutes(line, bad) fails Mistake { line_number: some(1), .. }
 }
@@ -86,6 +87,12 @@ test "a mistake is refused with its line" {
     ("if-skipped late", "after export within 1h", 6, "a job can't come after itself"),
     ("late", "soon", 6, "expected 'drop' or 'late'"),
     ("once", "", 7, "expected 'twice' or 'once'"),
+    (
+      "zone London",
+      "zone London\noffset +01:00\nzone London",
+      11,
+      "there's already a zone named London",
+    ),
     ("zone London", "zone UTC", 9, "there's already a zone named UTC"),
     (
       "offset +00:00",

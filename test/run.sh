@@ -26,6 +26,12 @@ sed 's/ L / 31 /' clean > short-months
 expect_exit 1 "$PROGRAM" - < short-months
 expect_text out 'certain: 5 times, first in February 2027'
 
+# A report that's lost mustn't look like a clean one.
+if [ -w /dev/full ]; then
+  expect_exit 3 sh -c '"$PROGRAM" clean > /dev/full'
+  expect_text err 'the report is incomplete'
+fi
+
 expect_exit 2 "$PROGRAM" missing
 expect_text err 'no such file or folder'
 
