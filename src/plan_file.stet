@@ -15,37 +15,39 @@ const last_year = 9997
 pub fn parse(input: [u8]) -> Plan {
   all = sections.split(input)
   period = parse_period(with_heading(all, "year"))
-  var parsed = Plan { period, zones: [Zone.new("UTC", 0)], jobs: [] }
+  var zones: List<Zone> = [Zone.new("UTC", 0)], jobs = List<Job>()
 
   for section in with_heading(all, "zone") {
     zone = parse_zone(section)
-    if parsed.zones.any(other => other.name == zone.name) {
+    if zones.any(other => other.name == zone.name) {
       fail section.heading.mistake("there's already a zone named {zone.name}")
     }
 
-    parsed.zones.push(zone)
+    zones.push(zone)
   }
 
   job_sections = with_heading(all, "job")
   for section in job_sections {
-    job = parse_job(section, parsed)
-    if parsed.jobs.any(other => other.name == job.name) {
+    job = parse_job(section, zones)
+    if jobs.any(other => other.name == job.name) {
       fail section.heading.mistake("there's already a job named {job.name}")
     }
 
-    parsed.jobs.push(job)
+    jobs.push(job)
   }
 
   // These wait until every job is known, since one can name a job that's further down.
   for index, section in job_sections {
-    parsed.jobs[index].after = parse_dependencies(section, parsed)
+    // allow(slow-guard): it costs no more than the search for a repeated line did.
+    jobs[index].after = parse_dependencies(section, jobs)
   }
 
-  if parsed.jobs.is_empty() {
+  if jobs.is_empty() {
     fail Mistake { line_number: none, reason: "there are no jobs to check" }
   }
 
-  parsed
+  // allow(slow-guard): the ids are checked once, and the proofs of the findings rest on them.
+  Plan { period, zones, jobs }
 }
 
 fn with_heading(all: [Section], keyword: Str) -> List<Section> {
@@ -120,12 +122,12 @@ fn parse_hours_and_minutes(text: Str) -> Int? {
   if minutes < clock.minutes_per_hour and total <= clock.minutes_per_day { total } else { none }
 }
 
-fn parse_job(section: Section, parsed: Plan) -> Job {
+fn parse_job(section: Section, zones: [Zone]) -> Job {
   section.allow_only(["at", "in", "takes", "uses", "after", "if-skipped", "if-repeated"])
   var job = Job {
     name: section.name(),
     calendar: parse_calendar(section.required("at")),
-    zone: find_zone(section.required("in"), parsed),
+    zone: find_zone(section.required("in"), zones),
     takes: parse_durations(section.required("takes")),
     resources: parse_resources(section.repeated("uses")),
   }
@@ -147,11 +149,11 @@ fn parse_calendar(line: Line) -> Calendar {
   Calendar.parse(line.values.join(" ")) catch e { fail line.mistake(e.reason) }
 }
 
-fn find_zone(line: Line, parsed: Plan) -> ZoneId {
+fn find_zone(line: Line, zones: [Zone]) -> ZoneId {
   [name] = line.values else fail line.unlike("in London")
-  index = parsed.zones.find_where(zone => zone.name == name)
+  index = zones.find_where(zone => zone.name == name)
     else fail line.mistake("there's no 'zone {name}' in the file")
-  ZoneId.at(parsed.zones, index)
+  ZoneId(index)
 }
 
 // Names are separated by spaces or commas.
@@ -166,14 +168,14 @@ fn parse_resources(lines: [Line]) -> List<Text> {
   resources
 }
 
-fn parse_dependencies(section: Section, parsed: Plan) -> List<Dependency> {
+fn parse_dependencies(section: Section, jobs: [Job]) -> List<Dependency> {
   var dependencies = List<Dependency>()
   for line in section.repeated("after") {
     [name, "within", age] = line.values else fail line.unlike("after export within 6h")
     if name == section.name() { fail line.mistake("a job can't come after itself") }
-    index = parsed.jobs.find_where(job => job.name == name)
+    index = jobs.find_where(job => job.name == name)
       else fail line.mistake("there's no 'job {name}' in the file")
-    input = JobId.at(parsed.jobs, index)
+    input = JobId(index)
     if dependencies.any(other => other.input == input) {
       fail line.mistake("'after {name}' is given twice")
     }
