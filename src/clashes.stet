@@ -125,7 +125,6 @@ fn Pair.starts_together(self, timetables: Timetables) -> List<Occurrence> {
   b = timetables[@other]
   proof sees_the_year(timetables, @schedule, @job)
   proof sees_the_year(timetables, @schedule, @other)
-  proof sees_back(timetables, @schedule, @job, @other, 0)
   proof sees_back(timetables, @schedule, @other, @job, 0)
   starts = a.starts_between(min(a.year_start, b.year_start), max(a.year_end, b.year_end))
   compare.starts_together(starts, b.starts)

@@ -93,23 +93,12 @@ pub proof fn a_clean_plan_has_its_data(
         })
   }
 
-  missing = truth.verdict(
-    schedule,
-    Subject { job, other: line.input, cause: :input_missing(line.within) },
-    start,
-  )
-  unfinished =
-    truth.verdict(schedule, Subject { job, other: line.input, cause: :input_unfinished }, start)
-  prove missing is not none
-    or truth.starts_between(schedule, line.input, start - line.within, start)
-  prove missing is not none
-    or unfinished is not none
-    or not truth.starts_between(
-      schedule,
-      line.input,
-      start - schedule.jobs[line.input].takes.longest + 1,
-      start,
-    )
+  missing = Subject { job, other: line.input, cause: :input_missing(line.within) }
+  unfinished = Subject { ..missing, cause: :input_unfinished }
+  longest = schedule.jobs[line.input].takes.longest
+  prove truth.verdict(schedule, missing, start) is not none
+    or truth.verdict(schedule, unfinished, start) is not none
+    or not truth.starts_between(schedule, line.input, start - longest + 1, start)
 }
 
 // The third is to pass one in which a run is due at a time that its clock doesn't show just once.

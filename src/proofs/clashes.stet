@@ -58,8 +58,6 @@ proof fn sees_back(timetables: Timetables, schedule: Plan, job: JobId, other: Jo
         and truth.starts_at(schedule, other, other_start) {
       timetables[other].starts.has(other_start)
     }
-  } by {
-    truth.year_is_near(schedule, job, start)
   }
 }
 
