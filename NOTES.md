@@ -30,6 +30,9 @@
   either. Runs from before the year count as something to overlap or to take data from.
 - A day is missing from a month only if it's written alone or begins a range. So `30` and `30-31` are
   reported for February, and `28-31` and `*/2` aren't. `LW` knows nothing of public holidays.
+- A missing day counts once for each of the job's times of day, in each month that lacks it, whatever else
+  the expression's day and weekday say. A month is in the year if its last day is.
+- Beside a run with no recent input, the report names the input's next run if it starts within 24 hours.
 - Skipped runs that start `late` in the same minute are one run.
 - Overlaps and early starts are listed with certain ones first, and then by first occurrence.
 - An "Only" line appears when all the occurrences are within 24 hours of a clock change, in the first or

@@ -67,22 +67,46 @@ second. As in cron, if neither the day nor the weekday begins with `*`, a date o
 
 ## What's proved and what's tested
 
-These are proved for every input:
+The proofs begin with the zones and jobs as they were read from the file, and end with the list of
+findings, before it's put into words. src/truth.stet says what an overlap or an early start is, and
+the claims on `findings.find` sum up the rest. For every plan, given the days and times of day that each
+cron expression matches, these are proved:
 
-- Given a job's due times and its zone, a skipped time and a repeated time are always found, with the
-  right count, whatever the scheduler does with them.
-- With the default `if-skipped` and `if-repeated`, a job starts at just those UTC minutes when its
-  zone's clock shows a due time.
-- Given two jobs' starts, no overlap that their durations allow is missed, none is found that they rule
-  out, and one is called certain exactly when it happens with the shortest durations.
-- Given the starts of a job and of the one that it comes after, a run that isn't flagged has data that's
-  recent enough and finished, even with the longest duration. A flagged run really can lack it.
-- The count and first occurrence of an overlap or an early start are those of the runs that were found.
+- **When a job starts.** It starts at just those UTC minutes when its zone's clock shows a due time. With
+  `once` that's only the first showing, and with `late` a skipped run starts when the clocks jump over it.
+- **Skipped and repeated runs.** Each job's due times in the year that its clock skips or repeats are
+  found, whatever the scheduler does with them, and so are the days that it names and a month lacks.
+- **Overlaps.** For each job with itself, and each pair that shares a resource, no overlap that begins in
+  the year is missed and none is found that the durations rule out. One is called certain exactly when it
+  happens with the shortest durations.
+- **Early starts.** For every `after` line, a run in the year is found exactly when its input has no
+  recent run or can be unfinished, and it's called certain exactly when the shortest duration doesn't help.
+- **The year's edges.** Those two hold against the other job's runs in any year, however long they take
+  and however far apart the zones are.
+- **Counts.** Each cause is listed once, with its true count and its earliest occurrence, and a run is
+  never counted as certain when it's only possible, or the reverse. The other job's run that's named
+  beside it is a real one that can still be going, or else the missing input's next run within 24 hours.
+- **No findings.** If there are none, no run in the year starts while another can hold its resource,
+  starts without its data, or is due at a skipped or repeated time.
+- `L`, `LW` and a form such as `friL` match the month's last such day, and no other.
 
-The rest is only tested: reading the file, working out due times (against another cron library), missing
-days, `late` and `once`, the edges of the year, choosing which jobs to compare, the "Only" lines and the
-report's text. A model that watches the clocks minute by minute also checks the findings on generated
-two-day schedules. Arithmetic and indexes are checked at run time where they aren't proved safe.
+The rest is only tested:
+
+- Reading the file, which includes refusing a mistake with its line and working out when each clock change
+  comes. A test puts a slip in every word of every kind of line, apart from the names that it defines.
+- Which days and times the rest of a cron expression matches. Fixed and generated expressions are compared
+  with another cron library over two years.
+- The order of the findings, each job's number of runs, the notes, the "Only" lines, the report's text
+  and the exit code.
+
+A model that watches the clocks minute by minute also checks the way from a file's text to its findings. It
+has three generated jobs over two days, in mid-year, at month ends or at New Year. They have two resources,
+up to two `after` lines each and expressions that name days, months and weekdays, and their two zones have
+up to three changes each.
+
+These are checked at run time: that the plan only refers to zones and jobs that it has, that a job names
+each input once, that the period has at least two days, and arithmetic and indexes where they aren't proved
+safe. The proofs say nothing of a run that fails such a check and panics.
 
 Thirty-six jobs that all run every minute on one resource take about 6 seconds and 240 MB, and a
 thousand daily jobs about a second.
