@@ -15,7 +15,12 @@ pub data Durations { shortest: Minutes, longest: Minutes } where shortest <= lon
 // least two, so that the periods of any two zones overlap.
 pub data Period { first: time.Date, last: time.Date } where first.day_number() < last.day_number()
 
-pub fn Period.dates(self) -> List<time.Date> { @first.through(@last) }
+pub fn Period.dates(self) -> List<time.Date> {
+  claim result.size == time.epoch_day(@last) - time.epoch_day(@first) + 1
+  claim every index, date in result { time.epoch_day(date) == time.epoch_day(@first) + index }
+
+  @first.through(@last)
+}
 
 // The zone's clock has come to the period's first day, and not yet to the day after its last.
 pub spec fn Period.includes(self, zone: Zone, instant: Instant) -> Bool {
