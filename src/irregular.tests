@@ -28,6 +28,12 @@ test "each day that months lack is a cause of its own" {
   expect causes("at 0 6 * * fri#5; in UTC") == [(:missing_day(:fifth(5), february), 7)]
 }
 
+test "a day that a step lands on can be missing too" {
+  february = date("2027-02-01").year_month()
+  expect causes("at 0 9 {each("15,30", "15-30/15", "10-30/10", "10/10")} * *; in UTC")
+    == [(:missing_day(:numbered(30), february), 1)]
+}
+
 test "a year that starts within a month counts that month's end once" {
   schedule = plan_file.parse("year from 2027-02-15\njob a\nat 0 0 30 * *\nin UTC\ntakes 1m")
   expect find(schedule).map(found => found.count) == [1]
