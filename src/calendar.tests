@@ -113,6 +113,40 @@ test "a day is missing only where the expression asks for it" {
   expect missing("0 0 * * fri#4,fri#5", "2027-02-01") == [:fifth(5)]
 }
 
+fn longest_wait(due: Calendar, first: Str, last: Str) -> Int {
+  times = due.due_times(date(first), date(last))
+  List.filled_by(times.size - 1, index => times[index + 1] - times[index]).max()
+    else panic("it's due in each long month")
+}
+
+// The harm to avoid, however the days are written: a short month makes a job wait longer than it
+// does in July and August, and nothing is reported.
+fn expect_long_waits_are_reported(days: Str) {
+  due = Calendar.parse("0 0 {days} * *")
+  usual = longest_wait(due, "2027-07-01", "2027-08-31")
+  for (before, short, after) in [
+    ("2027-01-01", "2027-02-01", "2027-03-31"),
+    ("2028-01-01", "2028-02-01", "2028-03-31"),
+    ("2027-03-01", "2027-04-01", "2027-05-31"),
+  ] {
+    if due.missing_days(date(short).year_month()).is_empty() {
+      expect longest_wait(due, before, after) <= usual
+    }
+  }
+}
+
+test "a short month never delays a range's runs unreported" {
+  for first in 1..=31 {
+    for last in first..=31 {
+      for step in 1..=last - first { expect_long_waits_are_reported("{first}-{last}/{step}") }
+    }
+  }
+}
+
+test "a short month never delays generated days' runs unreported" (day: (Item, Item?)) {
+  expect_long_waits_are_reported(field_text(day.0, day.1, 1, 31))
+}
+
 test "a mistake is refused with its reason" {
   (expression, reason) = each(
     ("0 0 * *", "expected five fields: minute, hour, day, month and weekday"),
