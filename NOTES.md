@@ -28,8 +28,9 @@
 - A run whose input is both too old and unfinished is reported as too old.
 - The year is read on each job's own calendar. A start that two jobs share counts if it's in the year of
   either. Runs from before the year count as something to overlap or to take data from.
-- A day is missing from a month only if it's written alone or begins a range. So `30` and `30-31` are
-  reported for February, and `28-31` and `*/2` aren't. `LW` knows nothing of public holidays.
+- A day is missing from a month only if it's written alone, begins a range, or is one that a step lands on
+  in a range that begins after the 1st. So `30`, `30-31` and `15-30/15` are reported for February, and
+  `28-31` and `*/2` aren't. `LW` knows nothing of public holidays.
 - A missing day counts once for each of the job's times of day, in each month that lacks it, whatever else
   the expression's day and weekday say. A month is in the year if its last day is.
 - Beside a run with no recent input, the report names the input's next run if it starts within 24 hours.

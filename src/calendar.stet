@@ -278,7 +278,9 @@ spec fn month_has(month: time.YearMonth, day: MissingDay) -> Bool {
 }
 
 spec fn DayRule.names(self, day: MissingDay) -> Bool {
-  self is :among(span) and day is :numbered(number) and span.first == number
+  self is :among(span)
+    and day is :numbered(number)
+    and (number == span.first or (span.first > 1 and span.step > 1 and span.has(number)))
 }
 
 spec fn WeekdayRule.names(self, day: MissingDay) -> Bool {
@@ -292,8 +294,37 @@ pub spec fn Calendar.misses(self, month: time.YearMonth, day: MissingDay) -> Boo
     and not month_has(month, day)
 }
 
-// Returns the days that the expression asks for in this month, and that the month doesn't have. A
-// range counts only if the month lacks all of it, since 1-31 just means every day.
+// 15-30/15 asks for each of its days, as 15,30 does. But 25-31 just means the rest of the month,
+// and */10 starts again on the 1st, which is no later than a missing day would have been. So those
+// only ask for their first.
+fn Span.days_asked_for(self) -> List<Int> {
+  claim every number: Int {
+    result.has(number) == DayRule.among(self).names(:numbered(number))
+  }
+
+  if @step == 1 or @first <= 1 { return [@first] }
+  var days: List<Int> = [@first]
+  for day in @first + 1..=@last {
+    if @has(day) { days.push(day) }
+  }
+
+  days
+}
+
+fn Calendar.days_asked_for(self) -> List<Int> {
+  claim every number: Int {
+    result.has(number) == @days.any(rule => rule.names(:numbered(number)))
+  }
+
+  var numbers = List<Int>()
+  for rule in @days {
+    if rule is :among(span) { numbers.append(span.days_asked_for()) }
+  }
+
+  numbers
+}
+
+// Returns the days that the expression asks for in this month, and that the month doesn't have.
 pub fn Calendar.missing_days(self, month: time.YearMonth) -> List<MissingDay> {
   claim every day: MissingDay { result.has(day) == @misses(month, day) }
   claim every j in 0..result.size {
@@ -303,13 +334,24 @@ pub fn Calendar.missing_days(self, month: time.YearMonth) -> List<MissingDay> {
   var missing = List<MissingDay>()
   if not covers(@months, month.month) { return missing }
   dates = month.first_day().through(month.last_day())
-  for rule in @days {
-    if rule is :among(span) and span.first > dates.size {
-      missing.push_unique(:numbered(span.first))
+  asked = @days_asked_for()
+  for index, number in asked {
+    invariant every day: MissingDay {
+      missing.has(day)
+        == (day is :numbered(done) and asked[..index].has(done) and done > dates.size)
     }
+
+    if number > dates.size { missing.push_unique(:numbered(number)) }
   }
 
-  for rule in @weekdays {
+  for index, rule in @weekdays {
+    invariant every day: MissingDay {
+      missing.has(day)
+        == (not month_has(month, day)
+          and (@days.any(each => each.names(day))
+            or @weekdays[..index].any(done => done.names(day))))
+    }
+
     if rule is :nth(weekday, 5) and not dates.any(date => rule.matches(date)) {
       missing.push_unique(:fifth(weekday))
     }

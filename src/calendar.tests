@@ -106,6 +106,8 @@ expect due_dates("0 0 * * sunL,mon#1", "2027-01-01", "2027-01-31") == "2027-01-0
 test "a day is missing only where the expression asks for it" {
   expect missing("0 0 31 * *", "2027-04-01") == [:numbered(31)]
   expect missing("0 0 15,29,30,30-31 * *", "2027-02-01") == [:numbered(29), :numbered(30)]
+  expect missing("0 0 25-31/2,29 * *", "2027-02-01") == [:numbered(29), :numbered(31)]
+  expect missing("0 0 {each("15-29/15", "*/10", "1-31/15")} * *", "2027-02-01").is_empty()
   expect missing("0 0 29 * *", "2028-02-01").is_empty()
   expect missing("0 0 31 1,3 *", "2027-02-01").is_empty()
   expect missing("0 0 {each("*", "*/2", "1-31", "28-31", "L", "LW")} * *", "2027-02-01").is_empty()

@@ -68,6 +68,7 @@ table Days          | fields: Str {
   first             | "1 * *"
   thirty_first      | "31 * *"
   late_in_month     | "29,30-31 * *"
+  every_third       | "25/3 * *"
   spring_month_ends | "31,L mar-may *"
   last_working      | "LW * *"
   winter            | "* feb,dec *"
@@ -89,6 +90,7 @@ fn Days.includes(self, day: time.Date) -> Bool {
     :first => day.day == 1
     :thirty_first => day.day == 31
     :late_in_month => day.day >= 29
+    :every_third => day.day is 25 | 28 | 31
     :spring_month_ends => 3 <= day.month <= 5 and month.last() == day
     :last_working => month.last_where(each => each.weekday() <= friday) == day
     :winter => day.month is 2 | 12
@@ -108,7 +110,7 @@ fn Days.missing_from(self, month: [time.Date]) -> List<Text> {
   }
 
   named: List<Int> = match self {
-    :thirty_first => [31]
+    :thirty_first | :every_third => [31]
     :late_in_month => [29, 30]
     :spring_month_ends if 3 <= month[0].month <= 5 => [31]
     else => []
