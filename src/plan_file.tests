@@ -41,6 +41,11 @@ test "a job can come after one that's further down, but only once" {
   ) fails Mistake { line_number: some(7), reason: "'after load' is given twice" }
 }
 
+test "a comment doesn't swallow a setting that an editor shows on the next line" {
+  hidden = sample.replace("if-skipped late", "# nightly{each("\r", "\u{2028}")}uses db")
+  expect parse(hidden) fails Mistake { line_number: some(6), .. }
+}
+
 test "a year can start on any date" {
   (first, last) =
     each(("2027-04-06", "2028-04-05"), ("2028-02-29", "2029-02-28"), ("2027-03-01", "2028-02-29"))
