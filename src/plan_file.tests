@@ -184,6 +184,25 @@ test "a slip in any word is refused with its line" {
   }
 }
 
+// These are Unicode's line breaks, apart from LF.
+const other_breaks: [Str] = ["\u{b}", "\u{c}", "\r", "\u{85}", "\u{2028}", "\u{2029}"]
+
+test "two lines are never read as one" {
+  joint = each("", " ", " # note") + each(other_breaks)
+  lines = every_line.filter(line => line != "")
+  for index in 1..lines.size {
+    expect parse(lines[..index].join("\n") + joint + lines[index..].join("\n")) fails Mistake {
+      line_number: some(index),
+      reason: "the line has a line break in it that isn't LF or CR LF",
+    }
+  }
+}
+
+test "any line break can come at the start or the end of a line" {
+  extra = each(other_breaks)
+  expect parse(every_line.join("{extra}\n{extra}")) == parse(every_line.join("\n"))
+}
+
 test "a setting that's given twice is refused at the second" {
   for index, line in every_line {
     keyword = line.words().first() else continue
