@@ -43,5 +43,6 @@
 - Resource names ignore case, and can be separated by commas. Job and zone names are exact.
 - Sections can come in any order, and indentation doesn't matter. A zone's changes have to be in order of
   time, and each has to change the offset. A change can be at 24:00.
+- Lines end with LF or CR LF. Any other line break within a line, even in a comment, is a mistake.
 - Only the first mistake that's found in a file is reported. A file needs at least one job.
 - The year has to be from 0003 to 9997, so that the dates on both sides of it exist.

@@ -32,6 +32,13 @@ pub fn split(input: [u8]) -> List<Section> {
 // begin a comment.
 fn read_line(number: Int, bytes: [u8]) -> Line? {
   text = bytes.utf8() else fail Mistake { line_number: number, reason: "the line isn't UTF-8" }
+  if unicode.trim(text).char_list().any(is_line_break) {
+    fail Mistake {
+      line_number: number,
+      reason: "the line has a line break in it that isn't LF or CR LF",
+    }
+  }
+
   var words = List<Text>()
   for word in unicode.words(text) {
     if word.starts_with("#") { break }
@@ -43,6 +50,11 @@ fn read_line(number: Int, bytes: [u8]) -> Line? {
   }
 
   Line { number, keyword: try words.first(), values: copy words[1..] }
+}
+
+// Only some editors start a new line at these, so there's no telling whether one ends a comment.
+fn is_line_break(char: Char) -> Bool {
+  char is '\u{b}' | '\u{c}' | '\r' | '\u{85}' | '\u{2028}' | '\u{2029}'
 }
 
 pub fn Line.mistake(self, reason: Str) -> Mistake { Mistake { line_number: @number, reason } }
