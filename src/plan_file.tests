@@ -31,6 +31,11 @@ test "a resource is the same however it's capitalized or separated" {
   expect read.jobs[0].resources == ["db", "disk", "tape", "link"]
 }
 
+test "a resource is the same with a zero-width space or a soft hyphen in its name" {
+  read = parse(sample.replace("if-skipped late", "uses db\u{200b} ware\u{ad}house"))
+  expect read.jobs[0].resources == ["db", "warehouse"]
+}
+
 test "a job can come after one that's further down, but only once" {
   other = "\njob load\nat @daily\nin UTC\ntakes 1m"
   read = parse(sample.replace("if-skipped late", "after load within 6h") + other)
