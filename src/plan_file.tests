@@ -36,6 +36,21 @@ test "a resource is the same with a zero-width space or a soft hyphen in its nam
   expect read.jobs[0].resources == ["db", "warehouse"]
 }
 
+test "no invisible character changes which resources a line names" {
+  for code in 0..=0x10ffff {
+    char = Char.of(u32(code)) else continue
+    if not unicode.is_default_ignorable(char) { continue }
+    line = "uses {char}d{char}b{char}, {char} cafe{char}\u{301}"
+    text = sample.replace("if-skipped late", line)
+    if char.is_unsafe_to_print() {
+      expect parse(text) fails Mistake { line_number: some(6), .. }
+    } else {
+      expect parse(text).jobs[0].resources == parse(text.replace("{char}", "")).jobs[0].resources
+      expect parse(text.replace(line, "uses {char}")) fails Mistake { line_number: some(6), .. }
+    }
+  }
+}
+
 test "a job can come after one that's further down, but only once" {
   other = "\njob load\nat @daily\nin UTC\ntakes 1m"
   read = parse(sample.replace("if-skipped late", "after load within 6h") + other)
