@@ -40,7 +40,8 @@
   last three days of a month, or at one gap between two zones whose gap varies during the year.
 - A note points out a job that never runs, a resource with one user, and a zone whose changes are all in
   other years. Notes don't affect the exit code.
-- Resource names ignore case, and can be separated by commas. Job and zone names are exact.
+- Resource names ignore case and invisible characters, such as a zero-width space, and can be separated by
+  commas. Job and zone names are exact.
 - Sections can come in any order, and indentation doesn't matter. A zone's changes have to be in order of
   time, and each has to change the offset. A change can be at 24:00.
 - Lines end with LF or CR LF. Any other line break within a line, even in a comment, is a mistake.

@@ -156,16 +156,21 @@ fn find_zone(line: Line, zones: [Zone]) -> ZoneId {
   ZoneId(index)
 }
 
-// Names are separated by spaces or commas.
+// Names are separated by spaces or commas. Invisible characters are left out, since jobs whose
+// names only looked the same would never be compared.
 fn parse_resources(lines: [Line]) -> List<Text> {
   var resources = List<Text>()
   for line in lines {
-    names = line.values.join(" ").replace(",", " ")
+    names = without_invisible(line.values.join(" ")).replace(",", " ")
     if names.is_blank() { fail line.unlike("uses warehouse") }
     for name in names.words() { resources.push_unique(unicode.name_key(name)) }
   }
 
   resources
+}
+
+fn without_invisible(text: Str) -> Text {
+  unicode.split_where(text, unicode.is_default_ignorable).join("")
 }
 
 fn parse_dependencies(section: Section, jobs: [Job]) -> List<Dependency> {
