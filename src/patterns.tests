@@ -29,6 +29,13 @@ test "the gap between two zones is named only if it varies" {
   expect patterns(summer, paris).is_empty()
 }
 
+test "a gap that's set as the year begins doesn't vary" {
+  var moved = Zone.new("Moved", 0)
+  expect moved.add_change(at("2027-01-01 00:00"), 60)
+  period = plan_with("job a; at @daily; in UTC; takes 1m").period
+  expect find([at("2027-06-10 12:00")], utc, moved, period).is_empty()
+}
+
 test "a month's end is read on the job's own clock" {
   expect patterns(["2027-02-26 00:00", "2027-06-27 23:00", "2027-07-03 22:59"], london())
     == [:near_month_end]
