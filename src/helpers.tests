@@ -3,6 +3,7 @@ import time
 import ./clock { Zone }
 import ./plan
 import ./plan_file
+import ./wording
 
 // Reads a time such as "2027-03-28 01:30", as minutes on whichever clock the caller means.
 pub fn at(text: Str) -> Int {
@@ -23,6 +24,14 @@ pub fn date(text: Str) -> time.Date { time.Date.parse(text) else panic("not a da
 // for a line break.
 pub fn plan_with(jobs: Str) -> plan.Plan {
   plan_file.parse(schedule_with(jobs)) catch e { panic("{e.reason}") }
+}
+
+// Has an hourly job in the zone Z, whose only change is within two hours of an end of the year.
+// It makes a test run once for each such change.
+pub fn plan_with_change_at_edge() -> plan.Plan {
+  when = at(each("2027-01-01 00:00", "2028-01-01 00:00")) + 60 * each(-2..=2)
+  change = "{clock.date_of(when)} {wording.time_of_day(when)} to {each("+01:00", "-01:00")}"
+  plan_with("zone Z; offset +00:00; change {change}; job a; at @hourly; in Z; takes 1m")
 }
 
 pub fn schedule_with(jobs: Str) -> Text {

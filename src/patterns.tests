@@ -1,4 +1,4 @@
-import ./helpers { at, london, plan_with }
+import ./helpers { at, london, plan_with, plan_with_change_at_edge }
 
 fn patterns(starts: [Str], other_zone: Zone) -> List<Pattern> {
   period = plan_with("job a; at @daily; in UTC; takes 1m").period
@@ -34,6 +34,15 @@ test "a gap that's set as the year begins doesn't vary" {
   expect moved.add_change(at("2027-01-01 00:00"), 60)
   period = plan_with("job a; at @daily; in UTC; takes 1m").period
   expect find([at("2027-06-10 12:00")], utc, moved, period).is_empty()
+}
+
+test "a gap is named just if it differs between the ends of the job's year" {
+  schedule = plan_with_change_at_edge()
+  moved = schedule.zones[schedule.jobs[0].zone]
+  (zone, other_zone) = if each(true, false) { (moved, utc) } else { (utc, moved) }
+  (start, end) = (schedule.period.start_in(zone), schedule.period.end_in(zone))
+  expect find([at("2027-06-10 12:00")], zone, other_zone, schedule.period).is_empty()
+    == (moved.offset_at(start) == moved.offset_at(end - 1))
 }
 
 test "a month's end is read on the job's own clock" {
