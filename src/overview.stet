@@ -18,7 +18,7 @@ pub fn write(schedule: Plan, run_counts: SideTable<JobId, Int>) -> Text {
 fn doubts(schedule: Plan, run_counts: SideTable<JobId, Int>) -> List<Text> {
   var found = List<Text>()
   for zone in schedule.zones {
-    if not zone.changes.is_empty() and schedule.period.changes_in(zone).is_empty() {
+    if not zone.changes.is_empty() and not schedule.period.has_change_in(zone) {
       found.push("none of {zone.name}'s clock changes is in this year")
     }
   }

@@ -45,8 +45,11 @@ fn lead(zone: Zone, other_zone: Zone, instant: Instant) -> Int {
   zone.offset_at(instant) - other_zone.offset_at(instant)
 }
 
+// The period is read on `zone`'s calendar.
 fn does_lead_vary(zone: Zone, other_zone: Zone, period: Period) -> Bool {
-  (period.changes_in(zone) + period.changes_in(other_zone)).any(
-    change => lead(zone, other_zone, change.at - 1) != lead(zone, other_zone, change.at)
+  (start, end) = (period.start_in(zone), period.end_in(zone))
+  (zone.changes + other_zone.changes).any(
+    change => start < change.at < end
+      and lead(zone, other_zone, change.at - 1) != lead(zone, other_zone, change.at)
   )
 }

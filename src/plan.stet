@@ -1,7 +1,7 @@
 // What the consultant supplies: the year to check, the zones and the jobs.
 import time
 import ./calendar { Calendar }
-import ./clock { Change, Instant, WallTime, Zone }
+import ./clock { Instant, WallTime, Zone }
 
 // A year is checked, so nothing longer than a year can be judged.
 pub const max_minutes = 366 * clock.minutes_per_day
@@ -33,9 +33,14 @@ pub fn Period.start_in(self, zone: Zone) -> Instant { zone.reaches(clock.midnigh
 // The first instant that's after the period.
 pub fn Period.end_in(self, zone: Zone) -> Instant { zone.reaches(clock.next_midnight(@last)) }
 
-pub fn Period.changes_in(self, zone: Zone) -> List<Change> {
-  (start, end) = (@start_in(zone), @end_in(zone))
-  zone.changes.filter(change => start <= change.at < end)
+// Says whether any of the zone's changes jumps over some of the period's times, in either
+// direction.
+pub fn Period.has_change_in(self, zone: Zone) -> Bool {
+  zone.changes.any(change => {
+    from = change.at + zone.offset_at(change.at - 1)
+    to = change.at + change.offset
+    min(from, to) < clock.next_midnight(@last) and max(from, to) > clock.midnight(@first)
+  })
 }
 
 pub type ZoneId = index of Plan.zones
