@@ -152,6 +152,24 @@ test "an input's next run is named even if it's in the next year and far to the 
   )
 }
 
+const example: [u8] = embed "../examples/retailer.jobs"
+
+test "the example's report ends as README.md shows" with scenarios {
+  ending = """
+    invoices starts before sales-export has finished
+      certain: 15 times, first on Mon 2027-03-15 05:00 New_York (09:00 UTC)
+        sales-export starts then too, at 09:00 London, and takes 20m to 45m.
+        Only while New_York is 4h behind London.
+    """
+  with_tool(() => {
+    write_file("retailer.jobs", example)
+    outcome = run_command("retailer.jobs")
+    expect outcome.exit_code == 1 and outcome.stderr == ""
+    expect outcome.stdout.starts_with("Checked 5 jobs from 2027-01-01 to 2027-12-31: 5 findings.")
+    expect outcome.stdout.ends_with("\n\n{ending}\n")
+  })
+}
+
 test "points out what looks like a slip in the file" with scenarios {
   input = schedule_with(
     "zone Paris; offset +01:00; change 2026-03-29 02:00 to +02:00; zone Tokyo; offset +09:00;"

@@ -82,7 +82,8 @@ test "a duration is in whole minutes, from one minute to a year" {
   expect parse_minutes(line, "1d2h3m") == 1563 and parse_minutes(line, "366d") == 527_040
   expect parse_minutes(line, "527040m") == 527_040
   bad = each("0m", "5", "30s", "1.5h", "-5m", "m", "5m1h", "1h1h", "366d1m", "9223372036854775807d")
-  expect parse_minutes(line, bad) fails Mistake { line_number: some(1), .. }
+  reason = "'{bad}' isn't a duration like 45m, 1h30m or 2d, from 1m to 366d"
+  expect parse_minutes(line, bad) fails Mistake { line_number: some(1), reason }
 }
 
 test "a mistake is refused with its line" {
