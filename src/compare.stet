@@ -31,6 +31,7 @@ spec fn is_overlap(found: Occurrence, others: [Instant], takes: Durations) -> Bo
     and others.has(other)
     and other < found.start < other + takes.longest
     and (found.certainty is :certain) == is_during(found.start, others, takes.shortest)
+    and (found.certainty is :possible or found.start < other + takes.shortest)
 }
 
 pub spec fn is_each_once_in_order(found: [Occurrence]) -> Bool {

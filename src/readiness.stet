@@ -96,6 +96,7 @@ pub fn with_unfinished_input(
       and found.other_start is some(input)
       and inputs.has(input)
       and input <= found.start < input + takes.longest
+      and (found.certainty is :possible or found.start < input + takes.shortest)
   }
 
   var occurrences = List<Occurrence>()

@@ -106,7 +106,8 @@ proof fn year_is_near(schedule: Plan, id: JobId, instant: Instant) {
 }
 
 // The run that's named beside an occurrence is real. If the input is missing, it's the input's next
-// run within a day, and there's none only if it has none. Otherwise it can still be going.
+// run within a day, and there's none only if it has none. Otherwise it can still be going,
+// and is sure to be if the occurrence is certain. A run is never said to start during itself.
 pub spec fn names_right_run(schedule: Plan, subject: Subject, found: Occurrence) -> Bool {
   other = schedule.jobs.get(Int(subject.other)) else return false
   is_missing = subject.cause is :input_missing(_)
@@ -119,6 +120,8 @@ pub spec fn names_right_run(schedule: Plan, subject: Subject, found: Occurrence)
           and not starts_between(schedule, subject.other, found.start, named - 1)
       } else {
         named <= found.start < named + other.takes.longest
+          and (found.certainty is :possible or found.start < named + other.takes.shortest)
+          and (named < found.start or subject.cause is :starts_together | :input_unfinished)
       }
   }
 }
