@@ -7,7 +7,18 @@
 - **What does the scheduler do with a skipped or repeated time?** Schedulers differ, so each job can
   say. One that doesn't follows the wall clock: it loses a skipped run and makes a repeated one
   twice. The time is reported either way, but the overlaps on that night depend on the answer.
-- **Which calendar expressions?** They are taken to be cron's five fields, and not systemd's.
+- **Are several late runs one run?** Skipped runs that start `late` in the same minute are taken to be one,
+  along with any run that's due then anyway. If a scheduler starts each of them, the job overlaps itself
+  that night, and only the skipped times are reported.
+- **Which calendar expressions?** They are taken to be cron's five fields, and not systemd's. A step can't be
+  above its field's highest value, so `*/60` for minutes and `*/24` for hours are refused, though some crons
+  take them. They could be read as `0`.
+- **Is a missing day a finding if the job runs at the month's end anyway?** It's taken to be, so `31,L` and
+  `28,29,30,31` are reported for April, though `L` and `28-31` run on the same days and aren't. The
+  alternative is to say nothing of a month on whose last day the job runs.
+- **Should a zone that seems to lack a change be pointed out?** A note comes only if none of its changes is
+  in the year. So a year from April 2027, with just 2027's changes, silently leaves out spring 2028. A note
+  could come whenever a zone ends the year at another offset, but a lasting change would get it too.
 
 ## Rules that must always hold
 1. A run that's due at a local time which a clock change skips or repeats is always reported.
@@ -34,7 +45,6 @@
 - A missing day counts once for each of the job's times of day, in each month that lacks it, whatever else
   the expression's day and weekday say. A month is in the year if its last day is.
 - Beside a run with no recent input, the report names the input's next run if it starts within 24 hours.
-- Skipped runs that start `late` in the same minute are one run.
 - Overlaps and early starts are listed with certain ones first, and then by first occurrence.
 - An "Only" line appears when all the occurrences are within 24 hours of a clock change, in the first or
   last three days of a month, or at one gap between two zones whose gap varies during the year.

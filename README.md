@@ -16,7 +16,7 @@ days and possible on others has a line for each. The example's report ends with 
         Only while New_York is 4h behind London.
 
 The exit code is 0 for no findings, 1 for some, 2 for a mistake in the input and 3 if the report
-couldn't be written. The file name `-` reads standard input.
+couldn't be written (141 if a pipe was closed). The file name `-` reads standard input.
 
 ## The schedule file
 
@@ -39,6 +39,8 @@ couldn't be written. The file name `-` reads standard input.
       takes 10m
       uses warehouse-db printer
       after export within 6h
+
+A zone has only the changes that you list, so a year from April 2027 needs those of spring 2028 too.
 
 | A job's setting | Meaning |
 |-|-|
@@ -75,7 +77,8 @@ cron expression matches, these are proved:
 - **When a job starts.** It starts at just those UTC minutes when its zone's clock shows a due time. With
   `once` that's only the first showing, and with `late` a skipped run starts when the clocks jump over it.
 - **Skipped and repeated runs.** Each job's due times in the year that its clock skips or repeats are
-  found, whatever the scheduler does with them, and so are the days that it names and a month lacks.
+  found, whatever the scheduler does with them. So are the days that a month lacks, by NOTES.md's rule
+  for which of a range's days count.
 - **Overlaps.** For each job with itself, and each pair that shares a resource, no overlap that begins in
   the year is missed and none is found that the durations rule out. One is called certain exactly when it
   happens with the shortest durations.
@@ -85,17 +88,22 @@ cron expression matches, these are proved:
   and however far apart the zones are.
 - **Counts.** Each cause is listed once, with its true count and its earliest occurrence, and a run is
   never counted as certain when it's only possible, or the reverse. The other job's run that's named
-  beside it is a real one that can still be going, or else the missing input's next run within 24 hours.
+  beside it is a real one that can still be going, and is sure to be if the finding is certain. For a
+  missing input, it's the next run within 24 hours.
 - **No findings.** If there are none, no run in the year starts while another can hold its resource,
   starts without its data, or is due at a skipped or repeated time.
-- `L`, `LW` and a form such as `friL` match the month's last such day, and no other.
+- **Last days.** The rules behind `L`, `LW` and a form such as `friL` pick the month's last such day, and
+  no other. Reading those words, and combining them with the other fields, is only tested.
 
 The rest is only tested:
 
-- Reading the file, which includes refusing a mistake with its line and working out when each clock change
-  comes. A test puts a slip in every word of every kind of line, apart from the names that it defines.
+- Reading the file, which includes refusing a mistake with its line, telling when two names are the same
+  resource and working out when each clock change comes. A test puts a slip in every word of every kind of
+  line, apart from the names that it defines.
 - Which days and times the rest of a cron expression matches. Fixed and generated expressions are compared
   with another cron library over two years.
+- That a missing day is reported whenever a short month makes a job wait longer between runs than it does
+  in July and August. This is tried for expressions that name days and no weekday.
 - The order of the findings, each job's number of runs, the notes, the "Only" lines, the report's text
   and the exit code.
 
