@@ -1,24 +1,7 @@
 # Notes
 
 ## Open questions about the spec
-- **Which run of a job does a later job need?** "Expected order" doesn't say, and no guess suits
-  hourly, nightly and monthly jobs alike. So each order states how recent the data has to be, as in
-  `after export within 6h`, and the run that's needed is the latest one to have started.
-- **What does the scheduler do with a skipped or repeated time?** Schedulers differ, so each job can
-  say. One that doesn't follows the wall clock: it loses a skipped run and makes a repeated one
-  twice. The time is reported either way, but the overlaps on that night depend on the answer.
-- **Are several late runs one run?** Skipped runs that start `late` in the same minute are taken to be one,
-  along with any run that's due then anyway. If a scheduler starts each of them, the job overlaps itself
-  that night, and only the skipped times are reported.
-- **Which calendar expressions?** They are taken to be cron's five fields, and not systemd's. A step can't be
-  above its field's highest value, so `*/60` for minutes and `*/24` for hours are refused, though some crons
-  take them. They could be read as `0`.
-- **Is a missing day a finding if the job runs at the month's end anyway?** It's taken to be, so `31,L` and
-  `28,29,30,31` are reported for April, though `L` and `28-31` run on the same days and aren't. The
-  alternative is to say nothing of a month on whose last day the job runs.
-- **Should a zone that seems to lack a change be pointed out?** A note comes only if none of its changes is
-  in the year. So a year from April 2027, with just 2027's changes, silently leaves out spring 2028. A note
-  could come whenever a zone ends the year at another offset, but a lasting change would get it too.
+None.
 
 ## Rules that must always hold
 1. A run that's due at a local time which a clock change skips or repeats is always reported.
@@ -28,6 +11,8 @@
 5. Runs are compared in whole minutes on one clock, whatever zones their jobs are in.
 6. Each cause is listed once, with its true first occurrence and its true count.
 7. A mistake in the schedule file is refused with its line number, and never guessed at.
+8. A zone that ends the year at another offset than it began with is always pointed out.
+9. If a short month makes a job wait longer than usual between runs, that's reported.
 
 ## Other rules
 - A job may start in the minute when another ends. A run that takes 30m from 01:00 is over at 01:30.
@@ -36,20 +21,32 @@
 - Two jobs can have three causes of overlap: they start together, or either starts during the other.
 - Runs never wait for each other, and a job's data is judged only by the job that it names. So a problem
   is reported where it begins, and not again for each job further down the chain.
+- `after` always states an age, and the run that's needed is the latest to have started, even if an earlier
+  one is done.
+- Skipped runs that start `late` in the same minute are one run, along with any that's due then anyway.
 - A run whose input is both too old and unfinished is reported as too old.
 - The year is read on each job's own calendar. A start that two jobs share counts if it's in the year of
   either. Runs from before the year count as something to overlap or to take data from.
 - A day is missing from a month only if it's written alone, begins a range, or is one that a step lands on
   in a range that begins after the 1st. So `30`, `30-31` and `15-30/15` are reported for February, and
   `28-31` and `*/2` aren't. `LW` knows nothing of public holidays.
-- A missing day counts once for each of the job's times of day, in each month that lacks it, whatever else
-  the expression's day and weekday say. A month is in the year if its last day is.
+- A numbered day isn't missing from a month if the job is due on that month's last day, by any part of its
+  expression, the weekday included. So `31,L` is never reported, and `LW,31` only for a short month that
+  ends on a weekend. A fifth weekday is missing either way.
+- A missing day counts once for each of the job's times of day, in each month that it's missing from. A
+  month is in the year if its last day is.
+- A step can be up to 60 for the minute, 24 for the hour, 31 for the day, 12 for the month and 7 for the
+  weekday. One that goes past the end of its range gives only the first value, so `15/60` is minute 15.
 - Beside a run with no recent input, the report names the input's next run if it starts within 24 hours.
 - Overlaps and early starts are listed with certain ones first, and then by first occurrence.
 - An "Only" line appears when all the occurrences are within 24 hours of a clock change, in the first or
   last three days of a month, or at one gap between two zones whose gap varies during the year.
-- A note points out a job that never runs, a resource with one user, and a zone whose changes are all in
-  other years. Notes don't affect the exit code.
+- A note points out a job that never runs, a resource with one user, a zone whose changes are all in other
+  years, and a zone whose offsets in the year's first and last minutes differ. Notes about zones come first,
+  in the file's order, and cover zones that no job is in. Notes don't affect the exit code.
+- A zone's year begins when its clock first reaches the first day, and ends when it first reaches the day
+  after the last. So a change at 00:30 on that next day is too late to alter the offset that the year ends
+  at, even if it puts the clock back before midnight.
 - Resource names ignore case and invisible characters, such as a zero-width space, and can be separated by
   commas. Job and zone names are exact.
 - Sections can come in any order, and indentation doesn't matter. A zone's changes have to be in order of
