@@ -58,6 +58,7 @@ A cron expression has a minute, an hour, a day, a month and a weekday, with `*`,
 and three-letter names, or is a shorthand such as `@daily`. The day can also be `L`, the month's last,
 or `LW`, its last from Monday to Friday. The weekday can be `friL`, the last Friday, or `fri#2`, the
 second. As in cron, if neither the day nor the weekday begins with `*`, a date only has to match one.
+A step can be up to 60 minutes or 24 hours, which gives only its range's first value: `*/60` is minute 0.
 
 ## What it reports
 

@@ -29,12 +29,12 @@ pub type MissingDay = numbered(Int) | fifth(weekday: Weekday)
 
 pub data InvalidCalendar { reason: Text }
 
-table Field | low: Int | high: Int | hint: Str {
-  minute    | 0        | 59        | "0 to 59"
-  hour      | 0        | 23        | "0 to 23"
-  day       | 1        | 31        | "1 to 31, L or LW"
-  month     | 1        | 12        | "1 to 12, or jan to dec"
-  weekday   | 0        | 7         | "0 to 7, sun to sat, or a form such as friL or fri#2"
+table Field | low: Int | high: Int | max_step: Int | hint: Str {
+  minute    | 0        | 59        | 60            | "0 to 59"
+  hour      | 0        | 23        | 24            | "0 to 23"
+  day       | 1        | 31        | 31            | "1 to 31, L or LW"
+  month     | 1        | 12        | 12            | "1 to 12, or jan to dec"
+  weekday   | 0        | 7         | 7             | "0 to 7, sun to sat, or a form such as friL or fri#2"
 }
 
 pub const weekday_names: [Str; 7] = [
@@ -100,7 +100,7 @@ const week_hint: Str = "the week after # has to be 1 to 5"
 fn Field.parse_span(self, item: Str) -> Span {
   (range, step_digits) = item.cut('/')
   step = (step_digits else "1").parse_digits(10) else fail @invalid_step(item)
-  if not 1 <= step <= @high { fail @invalid_step(item) }
+  if not 1 <= step <= @max_step { fail @invalid_step(item) }
   if range == "*" { return Span { first: @low, last: @high, step } }
 
   (first_text, last_text) = range.cut('-')
@@ -116,7 +116,7 @@ fn Field.parse_span(self, item: Str) -> Span {
 }
 
 fn Field.invalid_step(self, item: Str) -> InvalidCalendar {
-  InvalidCalendar { reason: "the step in '{item}' has to be 1 to {@high}" }
+  InvalidCalendar { reason: "the step in '{item}' has to be 1 to {@max_step}" }
 }
 
 fn Field.parse_value(self, text: Str) -> Int {

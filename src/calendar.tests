@@ -20,6 +20,9 @@ test "agrees with the library's cron" {
     "@yearly",
     "@hourly",
     "*/25 9-17/4 * * mon-fri",
+    "*/60 * * * *",
+    "0 */24 * * *",
+    "15/60,30-45/60 6/24,9-17/24 * * *",
     "5,10-12 3 1,15 * *",
     "7/20 23 31 JAN-jun/2 *",
     "0 0 L * *",
@@ -41,12 +44,12 @@ test "agrees with the library's cron" {
 // One item of a field's list. Its numbers are wrapped into the field's range.
 type Item = star(step: u8?) | from(u8, step: u8?) | range(u8, u8, step: u8?)
 
-fn field_text(first: Item, second: Item?, low: Int, high: Int) -> Text {
-  text = first.text_between(low, high)
-  if second is some(item) { "{text},{item.text_between(low, high)}" } else { text }
+fn field_text(first: Item, second: Item?, low: Int, high: Int, max_step: Int) -> Text {
+  text = first.text_between(low, high, max_step)
+  if second is some(item) { "{text},{item.text_between(low, high, max_step)}" } else { text }
 }
 
-fn Item.text_between(self, low: Int, high: Int) -> Text {
+fn Item.text_between(self, low: Int, high: Int, max_step: Int) -> Text {
   size = high - low + 1
   (values, step) = match self {
     :star(step) => ("*", step)
@@ -54,7 +57,7 @@ fn Item.text_between(self, low: Int, high: Int) -> Text {
     :range(a, b, step) => ("{low + min(a % size, b % size)}-{low + max(a % size, b % size)}", step)
   }
 
-  if step is some(number) { "{values}/{1 + number % high}" } else { values }
+  if step is some(number) { "{values}/{1 + number % max_step}" } else { values }
 }
 
 test "agrees with the library's cron on generated days, months and weekdays" (
@@ -62,17 +65,17 @@ test "agrees with the library's cron on generated days, months and weekdays" (
   month: (Item, Item?),
   weekday: (Item, Item?),
 ) {
-  days = field_text(day.0, day.1, 1, 31)
-  months = field_text(month.0, month.1, 1, 12)
-  expect_library_agrees("0 6 {days} {months} {field_text(weekday.0, weekday.1, 0, 7)}")
+  days = field_text(day.0, day.1, 1, 31, 31)
+  months = field_text(month.0, month.1, 1, 12, 12)
+  expect_library_agrees("0 6 {days} {months} {field_text(weekday.0, weekday.1, 0, 7, 7)}")
 }
 
 test "agrees with the library's cron on generated minutes and hours" (
   minute: (Item, Item?),
   hour: (Item, Item?),
 ) {
-  minutes = field_text(minute.0, minute.1, 0, 59)
-  expect_library_agrees("{minutes} {field_text(hour.0, hour.1, 0, 23)} 29 2 *")
+  minutes = field_text(minute.0, minute.1, 0, 59, 60)
+  expect_library_agrees("{minutes} {field_text(hour.0, hour.1, 0, 23, 24)} 29 2 *")
 }
 
 test "agrees with the library's cron on each weekday's place in a month" {
@@ -91,6 +94,16 @@ fn expect_library_agrees(expression: Str) {
   }
 
   expect Calendar.parse(expression).due_times(date("2027-01-01"), date("2028-12-31")) == expected
+}
+
+test "a step of 60 minutes or 24 hours gives only the first value of its range" {
+  (fields, due) = each(
+    ("*/60 */24", "0 0"),
+    ("15/60 6/24", "15 6"),
+    ("30-45/60 9-17/24", "30 9"),
+    ("59/60,0-59/60 23/24,0-23/24", "0,59 0,23"),
+  )
+  expect Calendar.parse("{fields} * * *") == Calendar.parse("{due} * * *")
 }
 
 // These months end on a Sunday, a Sunday, a Wednesday, a Friday, a Monday, a Wednesday and a
@@ -146,7 +159,7 @@ test "a short month never delays a range's runs unreported" {
 }
 
 test "a short month never delays generated days' runs unreported" (day: (Item, Item?)) {
-  expect_long_waits_are_reported(field_text(day.0, day.1, 1, 31))
+  expect_long_waits_are_reported(field_text(day.0, day.1, 1, 31, 31))
 }
 
 test "a mistake is refused with its reason" {
@@ -159,8 +172,13 @@ test "a mistake is refused with its reason" {
     ("0 0 0 * *", "'0' isn't a valid day: expected 1 to 31, L or LW"),
     ("0 0 * mon *", "'mon' isn't a valid month: expected 1 to 12, or jan to dec"),
     ("0 22-2 * * *", "the range '22-2' runs backward"),
-    ("*/0 0 * * *", "the step in '*/0' has to be 1 to 59"),
-    ("*/90 0 * * *", "the step in '*/90' has to be 1 to 59"),
+    ("*/0 0 * * *", "the step in '*/0' has to be 1 to 60"),
+    ("*/61 0 * * *", "the step in '*/61' has to be 1 to 60"),
+    ("*/90 0 * * *", "the step in '*/90' has to be 1 to 60"),
+    ("0 6/25 * * *", "the step in '6/25' has to be 1 to 24"),
+    ("0 0 */32 * *", "the step in '*/32' has to be 1 to 31"),
+    ("0 0 * */13 *", "the step in '*/13' has to be 1 to 12"),
+    ("0 0 * * */8", "the step in '*/8' has to be 1 to 7"),
     ("0 0 * * fri#6", "the week after # has to be 1 to 5"),
   )
   expect Calendar.parse(expression) fails InvalidCalendar { reason }

@@ -4,6 +4,12 @@ import ./helpers { schedule_with }
 
 fn with_tool(scene: fn()) { scenarios.run(main, autostart: false, scene) }
 
+// Runs the tool on a whole file, in which a semicolon stands for a line break.
+fn check(plan: Str) -> CommandResult {
+  write_file("plan.jobs", plan.replace(";", "\n"))
+  run_command("plan.jobs")
+}
+
 // Expects the report on these jobs to end with `findings`.
 fn expect_findings(jobs: Str, findings: Str) {
   outcome = run_command("-", input: schedule_with(jobs))
@@ -188,6 +194,36 @@ test "points out what looks like a slip in the file" with scenarios {
     """
   with_tool(() => {
     expect run_command("-", input: input).stdout.contains("\n\n{expected}\n\n")
+  })
+}
+
+test "a step can be 60 minutes or 24 hours, and no more" with scenarios {
+  plan = """
+    year 2027
+    job poll; at */60 * * * *; in UTC; takes 20m; uses db
+    job purge; at 15/60 */24 * * *; in UTC; takes 10m; uses db
+    job digest; at 30-45/60 6/24 * * *; in UTC; takes 10m; uses db
+    """
+  report = """
+    Checked 3 jobs from 2027-01-01 to 2027-12-31: 1 finding.
+
+    Job     Zone   Runs
+    poll    UTC   8,760
+    purge   UTC     365
+    digest  UTC     365
+
+    OVERLAPS
+
+    purge starts while poll is running, and both use db
+      certain: 365 times, first on Fri 2027-01-01 00:15 UTC
+        poll started 15m earlier, at 00:00 UTC, and takes 20m.
+    """
+  with_tool(() => {
+    expect check(plan) == CommandResult { exit_code: 1, stdout: "{report}\n" }
+    expect check("year 2027; job poll; at */61 * * * *; in UTC; takes 5m") == CommandResult {
+      exit_code: 2,
+      stderr: "collide: plan.jobs:3: the step in '*/61' has to be 1 to 60\n",
+    }
   })
 }
 

@@ -146,7 +146,7 @@ test "a mistake is refused with its line" {
     ("year 2027", "year 9998", 1, "the year has to be from 3 to 9997"),
     ("fri#2", "fri#x", 3, "the week after # has to be 1 to 5"),
     ("fri#2", "fri#0", 3, "the week after # has to be 1 to 5"),
-    ("30 1", "30 */x", 3, "the step in '*/x' has to be 1 to 23"),
+    ("30 1", "30 */x", 3, "the step in '*/x' has to be 1 to 24"),
     ("01:00 to", "0100 to", 11, "'0100' isn't a time from 00:00 to 24:00"),
     ("01:00 to", "01:5 to", 11, "'01:5' isn't a time from 00:00 to 24:00"),
     ("01:00 to", "24:01 to", 11, "'24:01' isn't a time from 00:00 to 24:00"),
