@@ -63,7 +63,8 @@ A step can be up to 60 minutes or 24 hours, which gives only its range's first v
 ## What it reports
 
 - **Skipped and repeated runs:** one that's due at a time which a clock change skips or repeats, or on
-  a day that the month lacks, such as the 31st or a fifth Friday.
+  a day that the month lacks, such as the 31st or a fifth Friday. A job that's due on a month's last day
+  has lost no numbered day in that month, so `31,L` isn't reported.
 - **Overlaps:** a job that starts with or during another that shares a resource, or during its own
   previous run.
 - **Starts before the data is ready:** the job in an `after` line hasn't finished, or has no recent run.

@@ -287,11 +287,18 @@ spec fn WeekdayRule.names(self, day: MissingDay) -> Bool {
   self is :nth(named, 5) and day is :fifth(weekday) and named == weekday
 }
 
-// The expression names both this month and this day, and the month has no such day.
+spec fn Calendar.is_due_at_end_of(self, month: time.YearMonth) -> Bool {
+  length = time.month_length(month.year, month.month)
+  @is_due_on(time.Date { year: month.year, month: month.month, day: length })
+}
+
+// The expression names both this month and this day, and the month has no such day. But being due
+// on the month's last day makes up for a numbered one.
 pub spec fn Calendar.misses(self, month: time.YearMonth, day: MissingDay) -> Bool {
   covers(@months, month.month)
     and (@days.any(rule => rule.names(day)) or @weekdays.any(rule => rule.names(day)))
     and not month_has(month, day)
+    and not (day is :numbered(_) and @is_due_at_end_of(month))
 }
 
 // 15-30/15 asks for each of its days, as 15,30 does. But 25-31 just means the rest of the month,
@@ -325,6 +332,7 @@ fn Calendar.days_asked_for(self) -> List<Int> {
 }
 
 // Returns the days that the expression asks for in this month, and that the month doesn't have.
+// A job that's due on the month's last day has lost no numbered day.
 pub fn Calendar.missing_days(self, month: time.YearMonth) -> List<MissingDay> {
   claim every day: MissingDay { result.has(day) == @misses(month, day) }
   claim every j in 0..result.size {
@@ -334,7 +342,7 @@ pub fn Calendar.missing_days(self, month: time.YearMonth) -> List<MissingDay> {
   var missing = List<MissingDay>()
   if not covers(@months, month.month) { return missing }
   dates = month.first_day().through(month.last_day())
-  asked = @days_asked_for()
+  asked = if @is_due_on(month.last_day()) { List<Int>() } else { @days_asked_for() }
   for index, number in asked {
     invariant every day: MissingDay {
       missing.has(day)
@@ -348,7 +356,7 @@ pub fn Calendar.missing_days(self, month: time.YearMonth) -> List<MissingDay> {
     invariant every day: MissingDay {
       missing.has(day)
         == (not month_has(month, day)
-          and (@days.any(each => each.names(day))
+          and ((@days.any(each => each.names(day)) and not @is_due_at_end_of(month))
             or @weekdays[..index].any(done => done.names(day))))
     }
 

@@ -128,6 +128,26 @@ test "a day is missing only where the expression asks for it" {
   expect missing("0 0 * * fri#4,fri#5", "2027-02-01") == [:fifth(5)]
 }
 
+// February 2027 ends on a Sunday, and April on a Friday.
+test "no numbered day is missing from a month on whose last day the job is due" {
+  days = each("31,L * *", "28,29,30,31 * *", "2/2 * *", "31 * sun", "31 * sunL", "28,31 * */7")
+  expect missing("0 0 {days}", "2027-02-01").is_empty()
+  expect missing("0 0 {each("LW,31 * *", "30,31 * *", "31 * fri#5")}", "2027-04-01").is_empty()
+}
+
+test "being due near the last day doesn't make up for a missing one" {
+  expect missing("0 0 {each("LW,31 * *", "27,31 * *", "31 * sat")}", "2027-02-01")
+    == [:numbered(31)]
+  expect missing("0 0 2/2 * *", "2028-02-01") == [:numbered(30)]
+
+  // This has to match both its day and its weekday, and the 30th only matches the day.
+  expect missing("0 0 30,31 * */2", "2027-04-01") == [:numbered(31)]
+}
+
+test "being due on the last day doesn't make up for a fifth weekday" {
+  expect missing("0 0 31,L * fri#5", "2027-02-01") == [:fifth(5)]
+}
+
 fn longest_wait(due: Calendar, first: Str, last: Str) -> Int {
   times = due.due_times(date(first), date(last))
   List.filled_by(times.size - 1, index => times[index + 1] - times[index]).max()

@@ -71,6 +71,9 @@ table Days          | fields: Str {
   every_third       | "25/3 * *"
   spring_month_ends | "31,L mar-may *"
   last_working      | "LW * *"
+  payday            | "LW,31 * *"
+  end_or_friday     | "31 * fri"
+  end_at_weekend    | "30,31 * */6"
   winter            | "* feb,dec *"
   weekdays          | "* * mon-fri"
   last_friday       | "* * friL"
@@ -93,6 +96,9 @@ fn Days.includes(self, day: time.Date) -> Bool {
     :every_third => day.day is 25 | 28 | 31
     :spring_month_ends => 3 <= day.month <= 5 and month.last() == day
     :last_working => month.last_where(each => each.weekday() <= friday) == day
+    :payday => day.day == 31 or Days.last_working.includes(day)
+    :end_or_friday => day.day == 31 or day.weekday() == friday
+    :end_at_weekend => day.day >= 30 and day.weekday() > friday
     :winter => day.month is 2 | 12
     :weekdays => day.weekday() <= friday
     :last_friday => month.last_where(each => each.weekday() == friday) == day
@@ -103,14 +109,17 @@ fn Days.includes(self, day: time.Date) -> Bool {
   }
 }
 
-// Names the days that the expression asks for, and that this month doesn't have.
+// Names the days that the expression asks for, and that this month doesn't have. A job that's due
+// on the month's last day has lost no numbered day.
 fn Days.missing_from(self, month: [time.Date]) -> List<Text> {
   if self is :fifth_friday and month.count(each => each.weekday() == friday) < 5 {
     return ["fifth {friday}"]
   }
 
+  if @includes(month[month.size - 1]) { return [] }
   named: List<Int> = match self {
-    :thirty_first | :every_third => [31]
+    :thirty_first | :every_third | :payday | :end_or_friday => [31]
+    :end_at_weekend => [30, 31]
     :late_in_month => [29, 30]
     :spring_month_ends if 3 <= month[0].month <= 5 => [31]
     else => []

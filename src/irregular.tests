@@ -24,7 +24,8 @@ test "a job that's due beside the change isn't reported" {
 test "each day that months lack is a cause of its own" {
   february = date("2027-02-01").year_month()
   expect causes("at 0 6,18 30,31 * *; in UTC")
-    == [(:missing_day(:numbered(30), february), 2), (:missing_day(:numbered(31), february), 10)]
+    == [(:missing_day(:numbered(30), february), 2), (:missing_day(:numbered(31), february), 2)]
+  expect causes("at 0 6,18 31 * *; in UTC") == [(:missing_day(:numbered(31), february), 10)]
   expect causes("at 0 6 * * fri#5; in UTC") == [(:missing_day(:fifth(5), february), 7)]
 }
 

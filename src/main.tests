@@ -26,6 +26,7 @@ test "a schedule with nothing wrong exits with 0" with scenarios {
   })
 }
 
+// c is due on 30 April, which is a fifth Friday, so it doesn't miss that month's 31st.
 test "reports what happens to skipped and repeated runs" with scenarios {
   with_tool(
     () => expect_findings(
@@ -52,7 +53,7 @@ test "reports what happens to skipped and repeated runs" with scenarios {
             That run starts only the first time.
 
         c is due on day 31, which some months lack
-          certain: 5 times, first in February 2027
+          certain: 4 times, first in February 2027
             That run never starts.
 
         c is due on the fifth Friday, which some months lack
@@ -61,6 +62,110 @@ test "reports what happens to skipped and repeated runs" with scenarios {
         """,
     )
   )
+}
+
+test "a job that's due at every month's end has no findings" with scenarios {
+  plan = """
+    year 2027
+    job close; at 0 9 31,L * *; in UTC; takes 5m
+    job sweep; at 0 9 28,29,30,31 * *; in UTC; takes 5m
+    job even; at 0 9 2/2 * *; in UTC; takes 5m
+    """
+  report = """
+    Checked 3 jobs from 2027-01-01 to 2027-12-31: no findings.
+
+    Job    Zone  Runs
+    close  UTC     12
+    sweep  UTC     41
+    even   UTC    179
+    """
+  with_tool(() => { expect check(plan) == CommandResult { stdout: "{report}\n" } })
+}
+
+test "only the months on whose last day a job isn't due are reported" with scenarios {
+  plan = """
+    year 2027
+    job payroll; at 0 9 LW,31 * *; in UTC; takes 5m
+    job bills; at 0 9,21 30,31 * *; in UTC; takes 5m
+    job audit; at 0 9 28,31 * *; in UTC; takes 5m
+    job stock; at 0 9 31 * fri; in UTC; takes 5m
+    job wages; at 0 9 15-30/15 * *; in UTC; takes 5m
+    job rota; at 0 9 * * fri#5,friL; in UTC; takes 5m
+    """
+  report = """
+    Checked 6 jobs from 2027-01-01 to 2027-12-31: 7 findings.
+
+    Job      Zone  Runs
+    payroll  UTC     15
+    bills    UTC     36
+    audit    UTC     19
+    stock    UTC     59
+    wages    UTC     23
+    rota     UTC     12
+
+    SKIPPED AND REPEATED RUNS
+
+    payroll is due on day 31, which some months lack
+      certain: 1 time, first in February 2027
+        That run never starts.
+
+    bills is due on day 30, which some months lack
+      certain: 2 times, first in February 2027
+        That run never starts.
+
+    bills is due on day 31, which some months lack
+      certain: 2 times, first in February 2027
+        That run never starts.
+
+    audit is due on day 31, which some months lack
+      certain: 4 times, first in April 2027
+        That run never starts.
+
+    stock is due on day 31, which some months lack
+      certain: 4 times, first in February 2027
+        That run never starts.
+
+    wages is due on day 30, which some months lack
+      certain: 1 time, first in February 2027
+        That run never starts.
+
+    rota is due on the fifth Friday, which some months lack
+      certain: 7 times, first in February 2027
+        That run never starts.
+    """
+  with_tool(() => {
+    expect check(plan) == CommandResult { exit_code: 1, stdout: "{report}\n" }
+  })
+}
+
+test "the 28th isn't the last day of a leap year's February" with scenarios {
+  plan = """
+    year 2028
+    job audit; at 0 9 28,31 * *; in UTC; takes 5m
+    job even; at 0 9 2/2 * *; in UTC; takes 5m
+    job close; at 0 9 29-31,31 * *; in UTC; takes 5m
+    """
+  report = """
+    Checked 3 jobs from 2028-01-01 to 2028-12-31: 2 findings.
+
+    Job    Zone  Runs
+    audit  UTC     19
+    even   UTC    179
+    close  UTC     30
+
+    SKIPPED AND REPEATED RUNS
+
+    audit is due on day 31, which some months lack
+      certain: 5 times, first in February 2028
+        That run never starts.
+
+    even is due on day 30, which some months lack
+      certain: 1 time, first in February 2028
+        That run never starts.
+    """
+  with_tool(() => {
+    expect check(plan) == CommandResult { exit_code: 1, stdout: "{report}\n" }
+  })
 }
 
 test "reports each kind of overlap" with scenarios {
