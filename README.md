@@ -80,7 +80,10 @@ cron expression matches, these are proved:
   `once` that's only the first showing, and with `late` a skipped run starts when the clocks jump over it.
 - **Skipped and repeated runs.** Each job's due times in the year that its clock skips or repeats are
   found, whatever the scheduler does with them. So are the days that a month lacks, by NOTES.md's rule
-  for which of a range's days count.
+  for which of a range's days count, apart from numbered days in a month on whose last day the job is due.
+- **Lost days.** If a day, range or step has a day that one of the job's months lacks, then a missing day is
+  reported for that month, or the job is due on its last day, or the same range has the 1st. This leaves out
+  an expression whose weekday has to match as well, and rules out the month's last day.
 - **Overlaps.** For each job with itself, and each pair that shares a resource, no overlap that begins in
   the year is missed and none is found that the durations rule out. One is called certain exactly when it
   happens with the shortest durations.
@@ -105,7 +108,8 @@ The rest is only tested:
 - Which days and times the rest of a cron expression matches. Fixed and generated expressions are compared
   with another cron library over two years.
 - That a missing day is reported whenever a short month makes a job wait longer between runs than it does
-  in July and August. This is tried for expressions that name days and no weekday.
+  in July and August. This is tried for every range and step, and over 28 years for some late days along
+  with `L`, `LW` and weekdays. It isn't tried where a date has to match both a day and a weekday.
 - The order of the findings, each job's number of runs, the notes, the "Only" lines, the report's text
   and the exit code.
 

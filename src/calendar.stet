@@ -367,3 +367,22 @@ pub fn Calendar.missing_days(self, month: time.YearMonth) -> List<MissingDay> {
 
   missing
 }
+
+// The harm to avoid, however a range is written: it has a day that the month lacks, nothing is
+// reported, and no other run takes that one's place. The month's last day is as near as a run can
+// be, and the next 1st is no later than the lost day would have been.
+pub proof fn no_day_is_lost_unreported(due: Calendar, last: time.Date, span: Span, lost: Int) {
+  require last.day == time.month_length(last.year, last.month), covers(due.months, last.month)
+  require due.days.has(:among(span)), span.has(lost), lost > last.day
+  require span.first >= 1  // A Span can start at 0 for other fields, but day 0 is refused.
+  require due.matches_either or due.weekdays.any(rule => rule.matches(last))
+  claim if due.missing_days(last.year_month()) returns missing {
+    missing.size > 0 or due.is_due_on(last) or span.has(1)
+  }
+
+  if not due.is_due_on(last) and not span.has(1) {
+    named = if span.step == 1 { span.first } else { lost }
+    prove DayRule.among(span).names(:numbered(named))
+    prove due.misses(last.year_month(), :numbered(named))
+  }
+}

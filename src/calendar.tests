@@ -182,6 +182,23 @@ test "a short month never delays generated days' runs unreported" (day: (Item, I
   expect_long_waits_are_reported(field_text(day.0, day.1, 1, 31, 31))
 }
 
+// These waits depend on the weekday that a month ends on, and 28 years have each month end on each.
+test "a short month never delays runs unreported when L, LW or a weekday can make up for it" {
+  days = each("29", "30", "31", "28,31", "30,31", "2/2", "15-30/15") + each("", ",L", ",LW")
+  weekdays = each("*", "fri", "mon-fri", "friL", "fri#1", "fri#4", "fri#5")
+  due = Calendar.parse("0 0 {days} * {weekdays}")
+  years = List.filled_by(28, index => 2027 + index)
+  usual = years.map(year => longest_wait(due, "{year}-07-01", "{year}-08-31")).max()
+    else panic("there are 28")
+  for year in years {
+    for (before, short, after) in [("01-01", "02-01", "03-31"), ("03-01", "04-01", "05-31")] {
+      if due.missing_days(date("{year}-{short}").year_month()).is_empty() {
+        expect longest_wait(due, "{year}-{before}", "{year}-{after}") <= usual
+      }
+    }
+  }
+}
+
 test "a mistake is refused with its reason" {
   (expression, reason) = each(
     ("0 0 * *", "expected five fields: minute, hour, day, month and weekday"),
