@@ -41,6 +41,9 @@ couldn't be written (141 if a pipe was closed). The file name `-` reads standard
       after export within 6h
 
 A zone has only the changes that you list, so a year from April 2027 needs those of spring 2028 too.
+If a zone's offset in the year's last minute differs from that in its first, a note says that a change may
+be missing. That's only a hint: a lasting change gets the note too, and two missing changes that cancel
+out don't. A note isn't a finding, and doesn't affect the exit code.
 
 | A job's setting | Meaning |
 |-|-|
@@ -97,6 +100,8 @@ cron expression matches, these are proved:
   missing input, it's the next run within 24 hours.
 - **No findings.** If there are none, no run in the year starts while another can hold its resource,
   starts without its data, or is due at a skipped or repeated time.
+- **A zone's offsets.** The two that are compared for the note on a missing change are the zone's in the
+  first and last minutes of its own year. Comparing them for each zone, and writing the note, is only tested.
 - **Last days.** The rules behind `L`, `LW` and a form such as `friL` pick the month's last such day, and
   no other. Reading those words, and combining them with the other fields, is only tested.
 

@@ -302,6 +302,95 @@ test "points out what looks like a slip in the file" with scenarios {
   })
 }
 
+test "a zone that seems to lack a change gets a note, which isn't a finding" with scenarios {
+  plan = """
+    year from 2027-04-01
+    zone London
+      offset +00:00
+      change 2027-03-28 01:00 to +01:00
+      change 2027-10-31 02:00 to +00:00
+    job backup; at 30 1 * mar *; in London; takes 20m
+    """
+  report = """
+    Checked 1 job from 2027-04-01 to 2028-03-31: no findings.
+
+    Job     Zone    Runs
+    backup  London    31
+
+    Note: London starts the year at +01:00 and ends it at +00:00, so a clock change may be missing.
+    """
+  with_tool(() => { expect check(plan) == CommandResult { stdout: "{report}\n" } })
+}
+
+test "notes about zones come first, in the file's order, even for zones with no jobs"
+    with scenarios {
+  plan = """
+    year from 2027-04-01
+    zone St_Johns
+      offset -03:30
+      change 2027-03-14 02:00 to -02:30
+      change 2027-11-07 02:00 to -03:30
+    zone London
+      offset +00:00
+      change 2027-03-28 01:00 to +01:00
+      change 2027-10-31 02:00 to +00:00
+      change 2028-03-26 01:00 to +01:00
+    zone Paris
+      offset +01:00
+      change 2026-03-29 02:00 to +02:00
+    zone Sydney
+      offset +11:00
+      change 2027-04-04 03:00 to +10:00
+    job backup; at 30 1 * mar *; in London; takes 20m; uses tape
+    """
+  report = """
+    Checked 1 job from 2027-04-01 to 2028-03-31: 1 finding.
+
+    Job     Zone    Runs
+    backup  London    30
+
+    Note: St_Johns starts the year at -02:30 and ends it at -03:30, so a clock change may be missing.
+    Note: none of Paris's clock changes is in this year.
+    Note: Sydney starts the year at +11:00 and ends it at +10:00, so a clock change may be missing.
+    Note: backup is the only job that uses tape.
+
+    SKIPPED AND REPEATED RUNS
+
+    backup is due at a time that the clocks skip
+      certain: 1 time, first on Sun 2028-03-26 01:30 London
+        That run never starts.
+    """
+  with_tool(() => {
+    expect check(plan) == CommandResult { exit_code: 1, stdout: "{report}\n" }
+  })
+}
+
+test "a zone's first and last minutes are read on its own calendar" with scenarios {
+  plan = """
+    year 2027
+    zone Early
+      offset +00:00
+      change 2027-01-01 00:00 to +01:00
+    zone Late
+      offset +03:00
+      change 2027-12-31 24:00 to +02:00
+    zone Next
+      offset +03:00
+      change 2027-12-31 24:00 to +04:00
+    job noon; at 0 12 * * *; in Early; takes 5m
+    """
+  report = """
+    Checked 1 job from 2027-01-01 to 2027-12-31: no findings.
+
+    Job   Zone   Runs
+    noon  Early   365
+
+    Note: Late starts the year at +03:00 and ends it at +02:00, so a clock change may be missing.
+    Note: none of Next's clock changes is in this year.
+    """
+  with_tool(() => { expect check(plan) == CommandResult { stdout: "{report}\n" } })
+}
+
 test "a step can be 60 minutes or 24 hours, and no more" with scenarios {
   plan = """
     year 2027

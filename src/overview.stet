@@ -2,6 +2,7 @@
 // just hide findings, so this points out what looks like one.
 import unicode
 import ./plan { JobId, Plan }
+import ./wording
 
 // `run_counts` has each job's number of runs in the year.
 pub fn write(schedule: Plan, run_counts: SideTable<JobId, Int>) -> Text {
@@ -20,6 +21,13 @@ fn doubts(schedule: Plan, run_counts: SideTable<JobId, Int>) -> List<Text> {
   for zone in schedule.zones {
     if not zone.changes.is_empty() and not schedule.period.has_change_in(zone) {
       found.push("none of {zone.name}'s clock changes is in this year")
+    }
+
+    (first, last) = schedule.period.offsets_at_ends(zone)
+    if first != last {
+      found.push(
+        "{zone.name} starts the year at {wording.offset(first)} and ends it at {wording.offset(last)}, so a clock change may be missing"
+      )
     }
   }
 

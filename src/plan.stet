@@ -1,7 +1,7 @@
 // What the consultant supplies: the year to check, the zones and the jobs.
 import time
 import ./calendar { Calendar }
-import ./clock { Instant, WallTime, Zone }
+import ./clock { Instant, Offset, WallTime, Zone }
 
 // A year is checked, so nothing longer than a year can be judged.
 pub const max_minutes = 366 * clock.minutes_per_day
@@ -32,6 +32,23 @@ pub fn Period.start_in(self, zone: Zone) -> Instant { zone.reaches(clock.midnigh
 
 // The first instant that's after the period.
 pub fn Period.end_in(self, zone: Zone) -> Instant { zone.reaches(clock.next_midnight(@last)) }
+
+// Returns the zone's offsets in the period's first minute and in its last.
+pub fn Period.offsets_at_ends(self, zone: Zone) -> (Offset, Offset) {
+  claim every first: Instant, before: Instant {
+    if before + 1 == first and @includes(zone, first) and not @includes(zone, before) {
+      result.0 == zone.offset_at(first)
+    }
+  }
+
+  claim every last: Instant, after: Instant {
+    if last + 1 == after and @includes(zone, last) and not @includes(zone, after) {
+      result.1 == zone.offset_at(last)
+    }
+  }
+
+  (zone.offset_at(@start_in(zone)), zone.offset_at(@end_in(zone) - 1))
+}
 
 // Says whether any of the zone's changes jumps over some of the period's times, in either
 // direction.

@@ -1,6 +1,6 @@
 // How times are written in the report.
 import ./calendar
-import ./clock { Instant, WallTime, Zone }
+import ./clock { Instant, Offset, WallTime, Zone }
 
 // As in "Sun 2027-03-28 01:30".
 pub fn date_and_time(wall_time: WallTime) -> Text {
@@ -23,6 +23,11 @@ pub fn instant(at: Instant, zone: Zone) -> Text {
   "{local} ({if is_same_date { time_of_day(at) } else { date_and_time(at) }} UTC)"
 }
 
+// As in "-03:30", which is how the schedule file has it.
+pub fn offset(minutes: Offset) -> Text {
+  "{if minutes < 0 { "-" } else { "+" }}{time_of_day(minutes.abs())}"
+}
+
 // As in "1h30m", which is how the schedule file has it.
 pub fn duration(minutes: Int) -> Text {
   require minutes > 0
@@ -39,3 +44,4 @@ pub fn duration(minutes: Int) -> Text {
 expect duration(1) == "1m" and duration(120) == "2h" and duration(1441) == "1d1m"
 expect instant(30, Zone.new("Lima", -300)) == "Wed 1969-12-31 19:30 Lima (Thu 1970-01-01 00:30 UTC)"
 expect date_and_time(-1) == "Wed 1969-12-31 23:59"
+expect offset(0) == "+00:00" and offset(-30) == "-00:30" and offset(1439) == "+23:59"
