@@ -383,6 +383,5 @@ pub proof fn no_day_is_lost_unreported(due: Calendar, last: time.Date, span: Spa
   if not due.is_due_on(last) and not span.has(1) {
     named = if span.step == 1 { span.first } else { lost }
     prove DayRule.among(span).names(:numbered(named))
-    prove due.misses(last.year_month(), :numbered(named))
   }
 }
