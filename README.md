@@ -84,9 +84,9 @@ cron expression matches, these are proved:
 - **Skipped and repeated runs.** Each job's due times in the year that its clock skips or repeats are
   found, whatever the scheduler does with them. So are the days that a month lacks, by NOTES.md's rule
   for which of a range's days count, apart from numbered days in a month on whose last day the job is due.
-- **Lost days.** If a day, range or step has a day that one of the job's months lacks, then a missing day is
-  reported for that month, or the job is due on its last day, or the same range has the 1st. This leaves out
-  an expression whose weekday has to match as well, and rules out the month's last day.
+- **Lost days.** If a number or a range has a day that one of the job's months lacks, then that month has a
+  missing day, or the job is due on its last day, or the same range has the 1st. This doesn't cover a job
+  that has to match a weekday as well, in a month that ends on some other weekday.
 - **Overlaps.** For each job with itself, and each pair that shares a resource, no overlap that begins in
   the year is missed and none is found that the durations rule out. One is called certain exactly when it
   happens with the shortest durations.
