@@ -13,12 +13,25 @@ None.
 7. A mistake in the schedule file is refused with its line number, and never guessed at.
 8. A zone that ends the year at another offset than it began with is always pointed out.
 9. If a short month makes a job wait longer than usual between runs, that's reported.
+10. A run that can be over a limit is always reported, and is called certain exactly when the shortest
+    durations put it over.
+11. Sharing never hides an overlap with a job that `uses` the resource.
 
 ## Other rules
 - A job may start in the minute when another ends. A run that takes 30m from 01:00 is over at 01:30.
 - An occurrence is one run that goes wrong. A run that starts during several of another job's runs
   counts once.
 - Two jobs can have three causes of overlap: they start together, or either starts during the other.
+- Two jobs that share a resource don't overlap on it. "Both use" lists only the resources that the two clash
+  on, in the order of the first-named job's `uses` and `shares` lines taken together.
+- A sharing run holds one place, even if it's over the limit, and a run that `uses` the resource holds none.
+  A job's own earlier runs count, and so do runs from outside the year.
+- A sharing run in its job's year is over the limit if more runs than that hold places in the minute when it
+  starts, counting itself and all that start with it. Each job gets one finding per resource.
+- Such a finding names the jobs that hold places at its first occurrence, in the file's order. They go by the
+  shortest durations under "certain", and by the longest under "possible".
+- A peak is the most places held as any of a resource's sharing runs in the year starts, or 0 if none does.
+  The table has the shared resources in the order that `shares` lines first name them.
 - Runs never wait for each other, and a job's data is judged only by the job that it names. So a problem
   is reported where it begins, and not again for each job further down the chain.
 - `after` always states an age, and the run that's needed is the latest to have started, even if an earlier
@@ -38,17 +51,23 @@ None.
 - A step can be up to 60 for the minute, 24 for the hour, 31 for the day, 12 for the month and 7 for the
   weekday. One that goes past the end of its range gives only the first value, so `15/60` is minute 15.
 - Beside a run with no recent input, the report names the input's next run if it starts within 24 hours.
-- Overlaps and early starts are listed with certain ones first, and then by first occurrence.
+- Overlaps, runs over a limit and early starts are listed with certain ones first, and then by first
+  occurrence. Ties over a limit go by the file's order of jobs, and then the job's order of resources.
 - An "Only" line appears when all the occurrences are within 24 hours of a clock change, in the first or
-  last three days of a month, or at one gap between two zones whose gap varies during the year.
-- A note points out a job that never runs, a resource with one user, a zone whose changes are all in other
-  years, and a zone whose offsets in the year's first and last minutes differ. Notes about zones come first,
-  in the file's order, and cover zones that no job is in. Notes don't affect the exit code.
+  last three days of a month, or at one gap between two zones whose gap varies during the year. Over a
+  limit, a change in the zone of any job that shares the resource counts, and there's no line about a gap.
+- A note points out a job that never runs, a resource that only one job uses or shares, a zone whose changes
+  are all in other years, and a zone whose offsets in the year's first and last minutes differ. Notes about
+  zones come first, in the file's order, and cover zones that no job is in. Notes don't affect the exit code.
 - A zone's year begins when its clock first reaches the first day, and ends when it first reaches the day
   after the last. So a change at 00:30 on that next day is too late to alter the offset that the year ends
   at, even if it puts the clock back before midnight.
 - Resource names ignore case and invisible characters, such as a zero-width space, and can be separated by
   commas. Job and zone names are exact.
+- A job that both uses and shares a resource is refused at the later line. A `resource` section is refused
+  if it doesn't name exactly one resource, repeats another or names one that no job shares. Its heading is
+  read like a `uses` line, so `resource db, DB` names one.
+- A `resource` section needs one limit from 1 to 1000, in digits alone, so `+2` and `1,000` are refused.
 - Sections can come in any order, and indentation doesn't matter. A zone's changes have to be in order of
   time, and each has to change the offset. A change can be at 24:00.
 - Lines end with LF or CR LF. Any other line break within a line, even in a comment, is a mistake.
