@@ -50,7 +50,8 @@ out don't. A note isn't a finding, and doesn't affect the exit code.
 | `at` (required) | When it's due, as a cron expression. |
 | `in` (required) | A zone from the file, or `UTC`. |
 | `takes` (required) | Its shortest and longest durations, or just one. Write `45m`, `1h30m` or `2d`, from `1m` to `366d`. |
-| `uses` | Resources that no other job should use while it runs. |
+| `uses` | Resources that no other job should use or share while it runs. |
+| `shares` | Resources that other jobs may share while it runs, but not use. |
 | `after JOB within AGE` | JOB's latest run has to have started at most AGE earlier, and to have finished. Write a line for each such job. |
 | `if-skipped drop` or `late` | Whether a run at a skipped time is lost (the default), or starts when the clocks jump. |
 | `if-repeated twice` or `once` | Whether a run at a repeated time starts both times (the default), or only the first. |
@@ -68,8 +69,8 @@ A step can be up to 60 minutes or 24 hours, which gives only its range's first v
 - **Skipped and repeated runs:** one that's due at a time which a clock change skips or repeats, or on
   a day that the month lacks, such as the 31st or a fifth Friday. A job that's due on a month's last day
   has lost no numbered day in that month, so `31,L` isn't reported.
-- **Overlaps:** a job that starts with or during another that shares a resource, or during its own
-  previous run.
+- **Overlaps:** a job that starts with or during another, if one `uses` a resource that the other uses or
+  shares, or a job that starts during its own previous run.
 - **Starts before the data is ready:** the job in an `after` line hasn't finished, or has no recent run.
 
 ## What's proved and what's tested
@@ -87,9 +88,9 @@ cron expression matches, these are proved:
 - **Lost days.** If a number or a range has a day that one of the job's months lacks, then that month has a
   missing day, or the job is due on its last day, or the same range has the 1st. This doesn't cover a job
   that has to match a weekday as well, in a month that ends on some other weekday.
-- **Overlaps.** For each job with itself, and each pair that shares a resource, no overlap that begins in
-  the year is missed and none is found that the durations rule out. One is called certain exactly when it
-  happens with the shortest durations.
+- **Overlaps.** For each job with itself, and each pair in which one uses a resource that the other uses or
+  shares, no overlap that begins in the year is missed and none is found that the durations rule out. One is
+  called certain exactly when it happens with the shortest durations.
 - **Early starts.** For every `after` line, a run in the year is found exactly when its input has no
   recent run or can be unfinished, and it's called certain exactly when the shortest duration doesn't help.
 - **The year's edges.** Those two hold against the other job's runs in any year, however long they take

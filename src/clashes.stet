@@ -60,7 +60,7 @@ fn overlaps_of(job: JobId, schedule: Plan, timetables: Timetables) -> List<Clash
   found
 }
 
-// A job can always overlap itself, but it only overlaps another if they share a resource.
+// A job can always overlap itself, but it only overlaps another if they clash on a resource.
 fn Pair.overlaps(self, timetables: Timetables) -> List<Clash> {
   proved require @is_ready(timetables)
   claim is_whole_truth(
@@ -69,7 +69,7 @@ fn Pair.overlaps(self, timetables: Timetables) -> List<Clash> {
     subject => is_overlap(subject) and subject.job == @job and subject.other == @other,
   )
 
-  if @job != @other and not @shares_resource() { return [] }
+  if @job != @other and not @clash_on_resource() { return [] }
   cause: Cause = if @job == @other { :overlaps_itself } else { :starts_during }
   during = @clashes(cause, @starts_during(timetables, cause))
   if @job >= @other { return during }
@@ -84,10 +84,10 @@ spec fn Pair.is_ready(self, timetables: Timetables) -> Bool {
 
 spec fn Pair.subject(self, cause: Cause) -> Subject { Subject { job: @job, other: @other, cause } }
 
-fn Pair.shares_resource(self) -> Bool {
-  claim result == truth.share_resource(@schedule, @job, @other)
+fn Pair.clash_on_resource(self) -> Bool {
+  claim result == truth.clash_on_resource(@schedule, @job, @other)
 
-  not @schedule.jobs[@job].resources_shared_with(@schedule.jobs[@other]).is_empty()
+  not @schedule.jobs[@job].resources_clashing_with(@schedule.jobs[@other]).is_empty()
 }
 
 fn Pair.starts_during(self, timetables: Timetables, cause: Cause) -> List<Occurrence> {
@@ -95,7 +95,7 @@ fn Pair.starts_during(self, timetables: Timetables, cause: Cause) -> List<Occurr
   proved require if @job == @other {
     cause is :overlaps_itself
   } else {
-    cause is :starts_during and truth.share_resource(@schedule, @job, @other)
+    cause is :starts_during and truth.clash_on_resource(@schedule, @job, @other)
   }
 
   claim lists(result, @schedule, @subject(cause))
@@ -118,7 +118,9 @@ fn Pair.starts_during(self, timetables: Timetables, cause: Cause) -> List<Occurr
 // A shared start counts if it's in either job's year, so that their order in the file doesn't
 // matter.
 fn Pair.starts_together(self, timetables: Timetables) -> List<Occurrence> {
-  proved require @is_ready(timetables), @job < @other, truth.share_resource(@schedule, @job, @other)
+  proved require @is_ready(timetables),
+    @job < @other,
+    truth.clash_on_resource(@schedule, @job, @other)
   claim lists(result, @schedule, @subject(:starts_together))
 
   a = timetables[@job]

@@ -22,11 +22,27 @@ fn summarize(jobs: Str, found: [Clash]) -> List<Summary> {
 
 fn overlap_counts(jobs: Str) -> List<Summary> { summarize(jobs, overlaps(jobs)) }
 
-test "only jobs that share a resource overlap" {
+test "only jobs that have a resource in common overlap" {
   a = "job a; at 0 3 * * *; in UTC; takes 1h; uses db;"
   b = "job b; at 30 3 * * *; in UTC; takes 1h;"
   expect overlap_counts("{a} {b} uses disk").is_empty()
   expect overlap_counts("{a} {b} uses disk db") == [("b a", :starts_during, 365, 0)]
+}
+
+test "two jobs overlap on a resource unless both share it" {
+  (a, b) = (each("uses", "shares"), each("uses", "shares"))
+  jobs = "job a; at 0 3 * * *; in UTC; takes 1h; {a} db; job b; at 0,30 3 * * *; in UTC; takes 1m; {b} db"
+  if a == "shares" and b == "shares" {
+    expect overlap_counts(jobs).is_empty()
+  } else {
+    expect overlap_counts(jobs)
+      == [("a b", :starts_together, 365, 0), ("b a", :starts_during, 365, 0)]
+  }
+}
+
+test "a job that shares still overlaps itself" {
+  expect overlap_counts("job a; at @hourly; in UTC; takes 61m; shares db")
+    == [("a a", :overlaps_itself, 8760, 0)]
 }
 
 test "jobs that start in the same minute are one cause" {

@@ -2,7 +2,7 @@
 import ./clashes { Clash }
 import ./clock { Instant, WallTime }
 import ./irregular { Irregularity }
-import ./plan { Dependency, JobId, Plan }
+import ./plan { Dependency, JobId, Plan, Resource }
 import ./timetable
 import ./truth { Subject }
 
@@ -38,7 +38,8 @@ pub fn find(schedule: Plan) -> Findings {
 pub fn Findings.count(self) -> Int { @irregularities.size + @overlaps.size + @early_starts.size }
 
 // The harms to avoid. The first is to pass a plan in which two runs can hold a resource in the same
-// minute, or a job can run twice at once. `a`'s run is the one that starts later, if either does.
+// minute though one of them needs it to itself, or a job can run twice at once. `a`'s run is the
+// one that starts later, if either does.
 pub proof fn a_clean_plan_has_no_overlap(
   schedule: Plan,
   a: JobId,
@@ -46,7 +47,8 @@ pub proof fn a_clean_plan_has_no_overlap(
   b: JobId,
   b_start: Instant,
   b_minutes: Int,
-  resource: Text,
+  a_holds: Resource,
+  b_holds: Resource,
 ) {
   require Int(a) < schedule.jobs.size, truth.starts_at(schedule, a, a_start)
   require Int(b) < schedule.jobs.size, truth.starts_at(schedule, b, b_start)
@@ -55,7 +57,10 @@ pub proof fn a_clean_plan_has_no_overlap(
   require if a == b {
     a_start != b_start
   } else {
-    schedule.jobs[a].resources.has(resource) and schedule.jobs[b].resources.has(resource)
+    schedule.jobs[a].resources.has(a_holds)
+      and schedule.jobs[b].resources.has(b_holds)
+      and a_holds.name == b_holds.name
+      and (a_holds.access is :uses or b_holds.access is :uses)
   }
 
   claim if find(schedule) returns found { found.count() > 0 }

@@ -142,13 +142,15 @@ type Day = Int where -1 <= it <= 2
 data ModelChange { shift: Shift, day: Day, hour: Hour }
 data ModelZone { place: Place, changes: [ModelChange?; 3] }
 
+type Need = uses | shares
+
 data ModelJob {
   times: Times,
   days: Days?,  // With none, it's due every day.
   is_in_second_zone: Bool,
   one_duration: Minutes,
   other_duration: Minutes,
-  uses: [Bool; 2],  // Whether it uses each of two resources.
+  needs: [Need?; 2],  // How it needs each of two resources, if at all.
   is_late_if_skipped: Bool,
   is_once_if_repeated: Bool,
   after_within: [Minutes?; 2],  // The age in its line for the next job, and for the one after that.
@@ -196,6 +198,10 @@ fn ModelJob.zone(self) -> Int {
 fn ModelJob.shortest(self) -> Int { min(@one_duration.count, @other_duration.count) }
 fn ModelJob.longest(self) -> Int { max(@one_duration.count, @other_duration.count) }
 
+fn ModelJob.keeps_out(self, other: ModelJob) -> Bool {
+  [0, 1].any(resource => @needs[resource] is some(:uses) and other.needs[resource] is not none)
+}
+
 fn offset_text(minutes: Int) -> Text {
   "{if minutes < 0 { "-" } else { "+" }}{(minutes.abs() / 60).zero_pad(2)}:{(minutes.abs() % 60).zero_pad(2)}"
 }
@@ -214,8 +220,8 @@ fn file_text(zones: [Watched], jobs: [ModelJob]) -> Text {
       "job j{index}\nat {job.times.fields} {job.days?.fields else "* * *"}\nin z{job.zone()}\n"
     )
     text.add("takes {job.shortest()}m to {job.longest()}m\n")
-    for resource, is_used in job.uses {
-      if is_used { text.add("uses r{resource}\n") }
+    for resource, need in job.needs {
+      if need is some(how) { text.add("{how.name} r{resource}\n") }
     }
 
     if job.is_late_if_skipped { text.add("if-skipped late\n") }
@@ -325,15 +331,15 @@ fn model(zones: [Watched], jobs: [ModelJob], period_start: Int) -> (Tallies, Lis
 
   for a, job in jobs {
     for b, other in jobs {
-      does_share = a != b and (job.uses[0] and other.uses[0] or job.uses[1] and other.uses[1])
+      does_clash = a != b and (job.keeps_out(other) or other.keeps_out(job))
       for run in runs[a] {
         twin = runs[b].first_where(each => each.start == run.start)
-        if does_share and a < b and twin is some(same) and (run.is_checked or same.is_checked) {
+        if does_clash and a < b and twin is some(same) and (run.is_checked or same.is_checked) {
           note(edit tallies, "{a} {b} together certain", run.start, run.start)
         }
 
         if not run.is_checked { continue }
-        if a == b or does_share {
+        if a == b or does_clash {
           note_if_running(edit tallies, "{a} {b} overlap", run, runs[b], other, 1)
         }
 

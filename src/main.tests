@@ -421,6 +421,35 @@ test "a step can be 60 minutes or 24 hours, and no more" with scenarios {
   })
 }
 
+test "an overlap names just the resources that clash, in the first job's order" with scenarios {
+  with_tool(
+    () => expect_findings(
+      "job a; at 0 6 * * *; in UTC; takes 20m; shares db ftp; uses printer;"
+        + "job b; at 0,10 6 * * *; in UTC; takes 1m; shares printer db; uses ftp",
+      """
+        a and b start in the same minute, and both use ftp, printer
+          certain: 365 times, first on Fri 2027-01-01 06:00 UTC
+            b starts then too, at 06:00 UTC, and takes 1m.
+
+        b starts while a is running, and both use printer, ftp
+          certain: 365 times, first on Fri 2027-01-01 06:10 UTC
+            a started 10m earlier, at 06:00 UTC, and takes 20m.
+        """,
+    )
+  )
+}
+
+test "a job that both uses and shares a resource is refused" with scenarios {
+  plan =
+    "year 2027; job load; at 0 5 * * *; in UTC; takes 30m; shares ftp warehouse; uses WAREHOUSE"
+  with_tool(() => {
+    expect check(plan) == CommandResult {
+      exit_code: 2,
+      stderr: "collide: plan.jobs:7: a job can't both use and share warehouse\n",
+    }
+  })
+}
+
 test "input that can't be used exits with 2" with scenarios {
   with_tool(() => {
     write_file("jobs.txt", "year 2027\njob a\n")

@@ -34,8 +34,8 @@ fn doubts(schedule: Plan, run_counts: SideTable<JobId, Int>) -> List<Text> {
   for id: JobId, job in schedule.jobs {
     if run_counts[id] == 0 { found.push("{job.name} never runs in this year") }
     for resource in job.resources {
-      if schedule.jobs.count(user => user.resources.has(resource)) == 1 {
-        found.push("{job.name} is the only job that uses {resource}")
+      if schedule.jobs.count(user => user.resources.any(each => each.name == resource.name)) == 1 {
+        found.push("{job.name} is the only job that uses {resource.name}")
       }
     }
   }

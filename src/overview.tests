@@ -61,3 +61,11 @@ test "a zone is pointed out just if its first and last minutes have different of
     ]
   }
 }
+
+test "a resource's users are the jobs that use it and those that share it" {
+  job = "at @daily; in UTC; takes 1m"
+  schedule =
+    plan_with("job a; {job}; shares tape db ftp; uses disk; job b; {job}; uses db; shares ftp")
+  expect doubts(schedule, SideTable<JobId, Int>.filled_by(schedule.jobs, _ => 1))
+    == ["a is the only job that uses tape", "a is the only job that uses disk"]
+}

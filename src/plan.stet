@@ -73,11 +73,18 @@ pub data Job {
   calendar: Calendar,
   zone: ZoneId,
   takes: Durations,
-  resources: List<Text>,  // Each is in the form of `unicode.name_key`, so that case doesn't matter.
+  resources: List<Resource>,  // In the order that the job gives them.
   after: Dependencies = [],
   if_skipped: IfSkipped = :drop,
   if_repeated: IfRepeated = :twice,
 }
+
+// The name is in the form of `unicode.name_key`, so that case doesn't matter.
+pub data Resource { name: Text, access: Access }
+
+// A job that `uses` a resource needs it to itself. One that `shares` it can run beside others that
+// do.
+pub type Access = uses | shares
 
 // Each run needs the data from a run of `input` that started at most `within` minutes earlier.
 pub data Dependency { input: JobId, within: Minutes }
@@ -113,8 +120,13 @@ pub spec fn Job.starts_at(self, zone: Zone, instant: Instant) -> Bool {
   }
 }
 
-pub fn Job.resources_shared_with(self, other: Job) -> List<Text> {
-  @resources.filter(resource => other.resources.has(resource))
+// Returns this job's resources that the other job can't have at the same time.
+pub fn Job.resources_clashing_with(self, other: Job) -> List<Resource> {
+  @resources.filter(ours => other.resources.any(theirs => ours.clashes_with(theirs)))
+}
+
+fn Resource.clashes_with(self, other: Resource) -> Bool {
+  @name == other.name and (@access is :uses or other.access is :uses)
 }
 
 pub fn Plan.zone_of(self, job: JobId) -> read Zone { @zones[@jobs[job].zone] }

@@ -4,7 +4,8 @@ import unicode
 import ./calendar { Calendar }
 import ./clock { Offset, Zone }
 import ./plan {
-  Dependency, Durations, IfRepeated, IfSkipped, Job, JobId, Minutes, Period, Plan, ZoneId,
+  Access, Dependency, Durations, IfRepeated, IfSkipped, Job, JobId, Minutes, Period, Plan, Resource,
+  ZoneId,
 }
 import ./sections { Line, Mistake, Section }
 
@@ -123,13 +124,13 @@ fn parse_hours_and_minutes(text: Str) -> Int? {
 }
 
 fn parse_job(section: Section, zones: [Zone]) -> Job {
-  section.allow_only(["at", "in", "takes", "uses", "after", "if-skipped", "if-repeated"])
+  section.allow_only(["at", "in", "takes", "uses", "shares", "after", "if-skipped", "if-repeated"])
   var job = Job {
     name: section.name(),
     calendar: parse_calendar(section.required("at")),
     zone: find_zone(section.required("in"), zones),
     takes: parse_durations(section.required("takes")),
-    resources: parse_resources(section.repeated("uses")),
+    resources: parse_resources(section),
   }
 
   if section.optional("if-skipped") is some(line) {
@@ -156,17 +157,30 @@ fn find_zone(line: Line, zones: [Zone]) -> ZoneId {
   ZoneId(index)
 }
 
-// Names are separated by spaces or commas. Invisible characters are left out, since jobs whose
-// names only looked the same would never be compared.
-fn parse_resources(lines: [Line]) -> List<Text> {
-  var resources = List<Text>()
-  for line in lines {
-    names = without_invisible(line.values.join(" ")).replace(",", " ")
-    if names.is_blank() { fail line.unlike("uses warehouse") }
-    for name in names.words() { resources.push_unique(unicode.name_key(name)) }
+// The `uses` and `shares` lines are read together, to keep the order in which they name resources.
+fn parse_resources(section: Section) -> List<Resource> {
+  var resources = List<Resource>()
+  for line in section.settings {
+    access = Access.from_name(line.keyword) else continue
+    for name in parse_resource_names(line) {
+      match resources.first_where(earlier => earlier.name == name) {
+        none => resources.push(Resource { name, access })
+        some(earlier) => if earlier.access != access {
+          fail line.mistake("a job can't both use and share {name}")
+        }
+      }
+    }
   }
 
   resources
+}
+
+// Names are separated by spaces or commas. Invisible characters are left out, since jobs whose
+// names only looked the same would never be compared.
+fn parse_resource_names(line: Line) -> List<Text> {
+  names = without_invisible(line.values.join(" ")).replace(",", " ")
+  if names.is_blank() { fail line.unlike("{line.keyword} warehouse") }
+  names.words().map(name => unicode.name_key(name))
 }
 
 fn without_invisible(text: Str) -> Text {

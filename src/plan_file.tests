@@ -26,14 +26,23 @@ test "reads every setting, whatever the line endings" {
   expect job.if_skipped == :late and job.if_repeated == :once
 }
 
+fn used(name: Str) -> Resource { Resource { name, access: :uses } }
+fn shared(name: Str) -> Resource { Resource { name, access: :shares } }
+
+test "resources keep their order across 'uses' and 'shares' lines" {
+  read =
+    parse(sample.replace("if-skipped late", "shares FTP,d\u{200b}b\nuses tape\nshares ftp link"))
+  expect read.jobs[0].resources == [shared("ftp"), shared("db"), used("tape"), shared("link")]
+}
+
 test "a resource is the same however it's capitalized or separated" {
   read = parse(sample.replace("if-skipped late", "uses DB, disk,tape\nuses db link"))
-  expect read.jobs[0].resources == ["db", "disk", "tape", "link"]
+  expect read.jobs[0].resources == ["db", "disk", "tape", "link"].map(used)
 }
 
 test "a resource is the same with a zero-width space or a soft hyphen in its name" {
   read = parse(sample.replace("if-skipped late", "uses db\u{200b} ware\u{ad}house"))
-  expect read.jobs[0].resources == ["db", "warehouse"]
+  expect read.jobs[0].resources == ["db", "warehouse"].map(used)
 }
 
 test "no invisible character changes which resources a line names" {
@@ -108,6 +117,9 @@ test "a mistake is refused with its line" {
     ("20m to 1h30m", "2h to 1h", 5, "the shortest duration has to come first"),
     ("20m to 1h30m", "20m 30m", 5, "expected a line like 'takes 20m to 1h30m'"),
     ("if-skipped late", "uses ,", 6, "expected a line like 'uses warehouse'"),
+    ("if-skipped late", "shares", 6, "expected a line like 'shares warehouse'"),
+    ("if-skipped late", "uses db\nshares x DB\nuses db", 7, "a job can't both use and share db"),
+    ("if-skipped late", "shares db\nshares db\nuses db", 8, "a job can't both use and share db"),
     ("if-skipped late", "after load", 6, "expected a line like 'after export within 6h'"),
     ("if-skipped late", "after load within 1h", 6, "there's no 'job load' in the file"),
     ("if-skipped late", "after export within 1h", 6, "a job can't come after itself"),
@@ -166,6 +178,7 @@ const every_line: [Str] = [
   "in London",
   "takes 20m to 1h30m",
   "uses db",
+  "shares ftp",
   "after load within 6h",
   "if-skipped late",
   "if-repeated once",
@@ -187,7 +200,7 @@ fn expect_refused(index: Int, text: Str, line_number: Int) {
 }
 
 // A resource, a job or a zone can have any name.
-fn takes_any_name(keyword: Str) -> Bool { keyword is "uses" | "job" | "zone" }
+fn takes_any_name(keyword: Str) -> Bool { keyword is "uses" | "shares" | "job" | "zone" }
 
 test "a slip in any word is refused with its line" {
   for index, line in every_line {
@@ -196,7 +209,7 @@ test "a slip in any word is refused with its line" {
     for position, word in words {
       if position > 0 and takes_any_name(words[0]) { continue }
       for slip in ["{word}x", "x{word}", "{word} x", ""] {
-        if words[0] == "uses" and slip == "uses x" { continue }
+        if slip is "uses x" | "shares x" { continue }
         var changed = copy words
         changed[position] = slip
         expect_refused(index, changed.join(" "), index + 1)

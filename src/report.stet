@@ -78,7 +78,8 @@ fn describe_clash(schedule: Plan, clash: Clash) -> Text {
 fn headline(schedule: Plan, clash: Clash) -> Text {
   job = schedule.jobs[clash.job]
   other = schedule.jobs[clash.other]
-  both_use = "both use {job.resources_shared_with(other).join(", ")}"
+  names = job.resources_clashing_with(other).map(resource => resource.name)
+  both_use = "both use {names.join(", ")}"
   match clash.cause {
     :overlaps_itself => "{job.name} starts while its previous run is still going"
     :starts_together => "{job.name} and {other.name} start in the same minute, and {both_use}"

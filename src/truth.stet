@@ -26,28 +26,33 @@ pub spec fn starts_between(schedule: Plan, id: JobId, first: Int, last: Int) -> 
   any start: Instant { first <= start <= last and starts_at(schedule, id, start) }
 }
 
-pub spec fn share_resource(schedule: Plan, a: JobId, b: JobId) -> Bool {
+// Both jobs name some resource, and they don't both only share it.
+pub spec fn clash_on_resource(schedule: Plan, a: JobId, b: JobId) -> Bool {
   schedule.jobs.get(Int(a)) is some(job)
     and schedule.jobs.get(Int(b)) is some(other)
-    and job.resources.any(resource => other.resources.has(resource))
+    and any ours in job.resources {
+      any theirs in other.resources {
+        ours.name == theirs.name and not (ours.access is :shares and theirs.access is :shares)
+      }
+    }
 }
 
 // Says whether a run at `start` goes wrong in this way, if the other job's runs take `minutes`.
 pub spec fn happens(schedule: Plan, subject: Subject, start: Instant, minutes: Int) -> Bool {
   Subject { job: id, other: other_id, cause } = subject
   job = schedule.jobs.get(Int(id)) else return false
-  does_share = share_resource(schedule, id, other_id)
+  does_clash = clash_on_resource(schedule, id, other_id)
   is_checked = is_in_year(schedule, id, start)
   is_during = starts_between(schedule, other_id, start - minutes + 1, start - 1)
 
   starts_at(schedule, id, start) and match cause {
     :overlaps_itself => is_checked and id == other_id and is_during
-    :starts_during => is_checked and id != other_id and does_share and is_during
+    :starts_during => is_checked and id != other_id and does_clash and is_during
 
     // This is one cause for both jobs, and goes under the one that's first in the file.
     :starts_together => (is_checked or is_in_year(schedule, other_id, start))
       and id < other_id
-      and does_share
+      and does_clash
       and starts_at(schedule, other_id, start)
     :input_missing(within) => is_checked
       and job.after.any(line => line.input == other_id and line.within == within)
