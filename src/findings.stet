@@ -3,11 +3,13 @@ import ./clashes { Clash }
 import ./clock { Instant, WallTime }
 import ./irregular { Irregularity }
 import ./plan { Dependency, JobId, Plan, Resource }
+import ./sharing { Peak }
 import ./timetable
 import ./truth { Subject }
 
 pub data Findings {
   run_counts: SideTable<JobId, Int>,
+  peaks: List<Peak>,
   irregularities: List<Irregularity>,
   overlaps: List<Clash>,
   early_starts: List<Clash>,
@@ -28,6 +30,7 @@ pub fn find(schedule: Plan) -> Findings {
       timetables.items,
       runs => runs.starts_in_year().size,
     ),
+    peaks: sharing.find_peaks(schedule, timetables),
     irregularities: irregular.find(schedule),
     overlaps: clashes.find_overlaps(schedule, timetables),
     early_starts: clashes.find_early_starts(schedule, timetables),

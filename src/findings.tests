@@ -321,8 +321,47 @@ fn note_if_running(
   }
 }
 
-// Returns the tallies, and each job's number of runs.
-fn model(zones: [Watched], jobs: [ModelJob], period_start: Int) -> (Tallies, List<Int>) {
+// Has a job's number for each place that it holds at `now`, if each of its runs takes `minutes`.
+fn holders(
+  jobs: [ModelJob],
+  runs: [List<Run>],
+  resource: Int,
+  now: Int,
+  minutes: fn(ModelJob) -> Int,
+) -> List<Int> {
+  var found = List<Int>()
+  for index, job in jobs {
+    if job.needs[resource] is not some(:shares) { continue }
+    for run in runs[index] {
+      if run.start <= now < run.start + minutes(job) { found.push(index) }
+    }
+  }
+
+  found
+}
+
+// The certain and possible peaks of each resource that's shared.
+type Peaks = Map<Text, (Int, Int)>
+
+fn watch_places(jobs: [ModelJob], runs: [List<Run>]) -> Peaks {
+  var peaks = Peaks()
+  for index, job in jobs {
+    for resource, need in job.needs {
+      if need is not some(:shares) { continue }
+      edit peak = peaks.get_or_insert("r{resource}", (0, 0))
+      for run in runs[index].filter(each => each.is_checked) {
+        certain = holders(jobs, runs, resource, run.start, each => each.shortest())
+        possible = holders(jobs, runs, resource, run.start, each => each.longest())
+        peak = (max(peak.0, certain.size), max(peak.1, possible.size))
+      }
+    }
+  }
+
+  peaks
+}
+
+// Returns the tallies, each job's number of runs and the peaks.
+fn model(zones: [Watched], jobs: [ModelJob], period_start: Int) -> (Tallies, List<Int>, Peaks) {
   var tallies = Tallies(), runs = List<List<Run>>()
   for index, job in jobs {
     runs.push(watch_job(edit tallies, index, job, zones[job.zone()], period_start))
@@ -355,7 +394,7 @@ fn model(zones: [Watched], jobs: [ModelJob], period_start: Int) -> (Tallies, Lis
     }
   }
 
-  (tallies, runs.map(own => own.count(run => run.is_checked)))
+  (tallies, runs.map(own => own.count(run => run.is_checked)), watch_places(jobs, runs))
 }
 
 fn tally_of(tally: clashes.Tally) -> ModelTally {
@@ -404,5 +443,6 @@ test "agrees with a minute-by-minute model" (
   var schedule = plan_file.parse(file_text(watched, jobs))
   schedule.period = Period { first: date(season.first_day), last: date_at(season.start() + 1440) }
   found = find(schedule)
-  expect (tallies_of(found), found.run_counts.items) == model(watched, jobs, season.start())
+  peaks = Map.of(found.peaks, peak => (peak.resource, (peak.certain, peak.possible)))
+  expect (tallies_of(found), found.run_counts.items, peaks) == model(watched, jobs, season.start())
 }

@@ -450,6 +450,41 @@ test "a job that both uses and shares a resource is refused" with scenarios {
   })
 }
 
+test "jobs that share a resource only overlap with those that use it" with scenarios {
+  plan = """
+    year 2027
+    job load; at 0 5 * * *; in UTC; takes 30m to 1h10m; uses warehouse
+    job sales; at 0 6 * * mon-fri; in UTC; takes 20m; shares Warehouse, ftp; uses printer
+    job stock; at 10 6 * * mon; in UTC; takes 20m; shares printer warehouse; uses ftp
+    """
+  report = """
+    Checked 3 jobs from 2027-01-01 to 2027-12-31: 2 findings.
+
+    Job    Zone  Runs
+    load   UTC    365
+    sales  UTC    261
+    stock  UTC     52
+
+    Shared     Limit  Certain peak  Possible peak
+    warehouse   none             2              2
+    ftp         none             1              1
+    printer     none             1              1
+
+    OVERLAPS
+
+    stock starts while sales is running, and both use printer, ftp
+      certain: 52 times, first on Mon 2027-01-04 06:10 UTC
+        sales started 10m earlier, at 06:00 UTC, and takes 20m.
+
+    sales starts while load is running, and both use warehouse
+      possible: 261 times, first on Fri 2027-01-01 06:00 UTC
+        load started 1h earlier, at 05:00 UTC, and takes 30m to 1h10m.
+    """
+  with_tool(() => {
+    expect check(plan) == CommandResult { exit_code: 1, stdout: "{report}\n" }
+  })
+}
+
 test "input that can't be used exits with 2" with scenarios {
   with_tool(() => {
     write_file("jobs.txt", "year 2027\njob a\n")

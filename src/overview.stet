@@ -2,18 +2,29 @@
 // just hide findings, so this points out what looks like one.
 import unicode
 import ./plan { JobId, Plan }
+import ./sharing { Peak }
 import ./wording
 
 // `run_counts` has each job's number of runs in the year.
-pub fn write(schedule: Plan, run_counts: SideTable<JobId, Int>) -> Text {
+pub fn write(schedule: Plan, run_counts: SideTable<JobId, Int>, peaks: [Peak]) -> Text {
   var rows: List<List<Text>> = [["Job", "Zone", "Runs"]]
   for id: JobId, job in schedule.jobs {
     rows.push([job.name, schedule.zone_of(id).name, run_counts[id].with_commas()])
   }
 
-  listing = unicode.format_table(rows, [:left, :left, :right])
+  var listing = unicode.format_table(rows, [:left, :left, :right])
+  if not peaks.is_empty() { listing.add("\n{peak_table(peaks)}") }
   notes = doubts(schedule, run_counts).map(doubt => "Note: {doubt}.\n")
   if notes.is_empty() { listing } else { "{listing}\n{notes.join("")}" }
+}
+
+fn peak_table(peaks: [Peak]) -> Text {
+  var rows: List<List<Text>> = [["Shared", "Limit", "Certain peak", "Possible peak"]]
+  for peak in peaks {
+    rows.push([peak.resource, "none", peak.certain.with_commas(), peak.possible.with_commas()])
+  }
+
+  unicode.format_table(rows, [:left, :right, :right, :right])
 }
 
 fn doubts(schedule: Plan, run_counts: SideTable<JobId, Int>) -> List<Text> {

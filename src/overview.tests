@@ -3,7 +3,7 @@ import ./irregular
 import ./clock
 
 fn says_no_change(schedule: Plan) -> Bool {
-  write(schedule, SideTable<JobId, Int>.filled_by(schedule.jobs, _ => 1))
+  write(schedule, SideTable<JobId, Int>.filled_by(schedule.jobs, _ => 1), [])
     .contains("none of Z's clock changes is in this year")
 }
 

@@ -129,6 +129,22 @@ fn Resource.clashes_with(self, other: Resource) -> Bool {
   @name == other.name and (@access is :uses or other.access is :uses)
 }
 
+pub fn Job.shares(self, name: Str) -> Bool {
+  @resources.any(resource => resource.access is :shares and resource.name == name)
+}
+
+// Lists them in the order that `shares` lines first name them.
+pub fn Plan.shared_resources(self) -> List<Text> {
+  var names = List<Text>()
+  for job in @jobs {
+    for resource in job.resources {
+      if resource.access is :shares { names.push_unique(resource.name) }
+    }
+  }
+
+  names
+}
+
 pub fn Plan.zone_of(self, job: JobId) -> read Zone { @zones[@jobs[job].zone] }
 
 // No run takes longer than `minutes`, and no job accepts data that's older.

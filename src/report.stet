@@ -14,7 +14,7 @@ pub fn write(schedule: Plan, found: Findings) -> Text {
   checked = "Checked {schedule.jobs.size.with_noun("job")} from {schedule.period.first} to {schedule.period.last}"
   outcome = if found.count() == 0 { "no findings" } else { found.count().with_noun("finding") }
   "{checked}: {outcome}.\n\n"
-    + overview.write(schedule, found.run_counts)
+    + overview.write(schedule, found.run_counts, found.peaks)
     + section(
       "SKIPPED AND REPEATED RUNS",
       found.irregularities.map(each => describe_irregularity(schedule, each)),
