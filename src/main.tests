@@ -485,6 +485,44 @@ test "jobs that share a resource only overlap with those that use it" with scena
   })
 }
 
+test "a resource that's just at its limit is no finding" with scenarios {
+  plan = """
+    year 2027
+    resource db; limit 2
+    job sync; at */15 * * * *; in UTC; takes 2m to 15m; shares db
+    job backup; at 0 1 * * *; in UTC; takes 1h to 2h; shares db; shares tape
+    job leap; at 0 0 * 2 *; in UTC; takes 1m; shares ftp
+    job yearly; at 0 12 1 7 *; in UTC; takes 1m; uses ftp
+    """
+  report = """
+    Checked 4 jobs from 2027-01-01 to 2027-12-31: no findings.
+
+    Job     Zone    Runs
+    sync    UTC   35,040
+    backup  UTC      365
+    leap    UTC       28
+    yearly  UTC        1
+
+    Shared  Limit  Certain peak  Possible peak
+    db          2             2              2
+    tape     none             1              1
+    ftp      none             1              1
+
+    Note: backup is the only job that uses tape.
+    """
+  with_tool(() => {
+    expect check(plan) == CommandResult { exit_code: 0, stdout: "{report}\n" }
+  })
+}
+
+test "a limit on a resource that no job shares is refused" with scenarios {
+  plan = "year 2027; job sales; at 0 6 * * *; in UTC; takes 20m; shares warehouse; resource warehose; limit 2"
+  with_tool(() => {
+    expect check(plan)
+      == CommandResult { exit_code: 2, stderr: "collide: plan.jobs:7: no job shares warehose\n" }
+  })
+}
+
 test "input that can't be used exits with 2" with scenarios {
   with_tool(() => {
     write_file("jobs.txt", "year 2027\njob a\n")

@@ -13,15 +13,16 @@ pub fn write(schedule: Plan, run_counts: SideTable<JobId, Int>, peaks: [Peak]) -
   }
 
   var listing = unicode.format_table(rows, [:left, :left, :right])
-  if not peaks.is_empty() { listing.add("\n{peak_table(peaks)}") }
+  if not peaks.is_empty() { listing.add("\n{peak_table(schedule, peaks)}") }
   notes = doubts(schedule, run_counts).map(doubt => "Note: {doubt}.\n")
   if notes.is_empty() { listing } else { "{listing}\n{notes.join("")}" }
 }
 
-fn peak_table(peaks: [Peak]) -> Text {
+fn peak_table(schedule: Plan, peaks: [Peak]) -> Text {
   var rows: List<List<Text>> = [["Shared", "Limit", "Certain peak", "Possible peak"]]
   for peak in peaks {
-    rows.push([peak.resource, "none", peak.certain.with_commas(), peak.possible.with_commas()])
+    limit = schedule.limits.get(peak.resource)?.with_commas() else "none"
+    rows.push([peak.resource, limit, peak.certain.with_commas(), peak.possible.with_commas()])
   }
 
   unicode.format_table(rows, [:left, :right, :right, :right])

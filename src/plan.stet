@@ -1,4 +1,4 @@
-// What the consultant supplies: the year to check, the zones and the jobs.
+// What the consultant supplies: the year to check, the zones, the jobs and the limits.
 import time
 import ./calendar { Calendar }
 import ./clock { Instant, Offset, WallTime, Zone }
@@ -63,7 +63,13 @@ pub fn Period.has_change_in(self, zone: Zone) -> Bool {
 pub type ZoneId = index of Plan.zones
 pub type JobId = index of Plan.jobs
 
-pub data Plan { period: Period, zones: List<Zone>, jobs: List<Job> }
+pub const max_limit = 1000
+
+// How many runs can share a resource at once.
+pub type Limit = Int where 1 <= it <= max_limit
+
+// Any number of runs can share a resource that isn't in `limits`.
+pub data Plan { period: Period, zones: List<Zone>, jobs: List<Job>, limits: Map<Text, Limit> }
   where every job in jobs {
     Int(job.zone) < zones.size and job.after.all(dependency => Int(dependency.input) < jobs.size)
   }

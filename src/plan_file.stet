@@ -4,8 +4,8 @@ import unicode
 import ./calendar { Calendar }
 import ./clock { Offset, Zone }
 import ./plan {
-  Access, Dependency, Durations, IfRepeated, IfSkipped, Job, JobId, Minutes, Period, Plan, Resource,
-  ZoneId,
+  Access, Dependency, Durations, IfRepeated, IfSkipped, Job, JobId, Limit, Minutes, Period, Plan,
+  Resource, ZoneId,
 }
 import ./sections { Line, Mistake, Section }
 
@@ -37,6 +37,8 @@ pub fn parse(input: [u8]) -> Plan {
     jobs.push(job)
   }
 
+  limits = parse_limits(with_heading(all, "resource"), jobs)
+
   // These wait until every job is known, since one can name a job that's further down.
   for index, section in job_sections {
     // allow(slow-guard): it costs no more than the search for a repeated line did.
@@ -48,7 +50,7 @@ pub fn parse(input: [u8]) -> Plan {
   }
 
   // allow(slow-guard): the ids are checked once, and the proofs of the findings rest on them.
-  Plan { period, zones, jobs }
+  Plan { period, zones, jobs, limits }
 }
 
 fn with_heading(all: [Section], keyword: Str) -> List<Section> {
@@ -185,6 +187,30 @@ fn parse_resource_names(line: Line) -> List<Text> {
 
 fn without_invisible(text: Str) -> Text {
   unicode.split_where(text, unicode.is_default_ignorable).join("")
+}
+
+fn parse_limits(resources: [Section], jobs: [Job]) -> Map<Text, Limit> {
+  var limits = Map<Text, Limit>()
+  for section in resources {
+    section.allow_only(["limit"])
+    heading = section.heading
+    names = parse_resource_names(heading)
+    name = names[0]
+    if names.any(other => other != name) { fail heading.unlike("resource warehouse") }
+    if limits.has(name) { fail heading.mistake("'resource {name}' is given twice") }
+    if not jobs.any(job => job.shares(name)) { fail heading.mistake("no job shares {name}") }
+    line =
+      section.optional("limit") else fail heading.mistake("resource {name} has no 'limit' line")
+    limits[name] = parse_limit(line)
+  }
+
+  limits
+}
+
+fn parse_limit(line: Line) -> Limit {
+  [text] = line.values else fail line.unlike("limit 2")
+  if text.parse_digits(10) is some(number) and Limit.of(number) is some(limit) { return limit }
+  fail line.mistake("'{text}' isn't a whole number from 1 to {plan.max_limit}")
 }
 
 fn parse_dependencies(section: Section, jobs: [Job]) -> List<Dependency> {

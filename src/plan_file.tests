@@ -60,6 +60,42 @@ test "no invisible character changes which resources a line names" {
   }
 }
 
+test "a limit can come before or after the jobs, and names its resource as they do" {
+  job = "job a\nat @daily\nin UTC\ntakes 1m\nshares db ftp tape\n"
+  heading = each("DB", "d\u{200b}b ,", "db, DB")
+  read = parse("resource {heading}\nlimit 1\nyear 2027\n{job}resource tape\nlimit 1000")
+  expect read.limits.map((name, limit) => "{name} {limit}") == ["db 1", "tape 1000"]
+}
+
+test "a mistake in a resource's section is refused with its line" {
+  (section, line_number, reason) = each(
+    ("resource db", 8, "resource db has no 'limit' line"),
+    ("resource db; limit", 9, "expected a line like 'limit 2'"),
+    ("resource db; limit 2; limit 2", 10, "'limit' is given twice"),
+    ("resource db; limit 2; uses ftp", 10, "'uses' isn't a setting of a resource (it has limit)"),
+    ("resource; limit 2", 8, "expected a line like 'resource warehouse'"),
+    ("resource ,; limit 2", 8, "expected a line like 'resource warehouse'"),
+    ("resource db ftp; limit 2", 8, "expected a line like 'resource warehouse'"),
+    ("resource db,ftp; limit 2", 8, "expected a line like 'resource warehouse'"),
+    ("resource db; limit 2; resource DB; limit 2", 10, "'resource db' is given twice"),
+    ("resource tape; limit 2", 8, "no job shares tape"),
+    ("resource disk; limit 2", 8, "no job shares disk"),
+  )
+  expect parse_after_job(section) fails Mistake { line_number, reason }
+}
+
+test "a limit is a whole number from 1 to 1000" {
+  bad = each("0", "1001", "-1", "+2", "2.0", "1,000", "two", "none", "99999999999999999999")
+  reason = "'{bad}' isn't a whole number from 1 to 1000"
+  expect parse_after_job("resource db; limit {bad}") fails Mistake { line_number: some(9), reason }
+}
+
+// The section begins on line 8, and a semicolon stands for a line break.
+fn parse_after_job(section: Str) -> Plan {
+  job = "job a; at @daily; in UTC; takes 1m; shares db ftp; uses tape"
+  parse("year 2027; {job}; {section}".replace(";", "\n"))
+}
+
 test "a job can come after one that's further down, but only once" {
   other = "\njob load\nat @daily\nin UTC\ntakes 1m"
   read = parse(sample.replace("if-skipped late", "after load within 6h") + other)
@@ -97,7 +133,7 @@ test "a duration is in whole minutes, from one minute to a year" {
 
 test "a mistake is refused with its line" {
   (good, bad, line_number, reason) = each(
-    ("year 2027", "yaer 2027", 1, "expected 'year', 'zone' or 'job', but found 'yaer'"),
+    ("year 2027", "yaer 2027", 1, "expected 'year', 'zone', 'job' or 'resource', but found 'yaer'"),
     ("year 2027", "year 27", 1, "expected a line like 'year 2027' or 'year from 2027-04-01'"),
     ("year 2027", "year 9999", 1, "the year has to be from 3 to 9997"),
     ("year 2027", "year 2027\nyear 2028", 2, "'year' is given twice"),
@@ -185,6 +221,8 @@ const every_line: [Str] = [
   "zone London",
   "offset +00:00",
   "change 2027-10-31 02:00 to -01:00",
+  "resource ftp",
+  "limit 2",
   "job load",
   "at @daily",
   "in UTC",
@@ -199,7 +237,7 @@ fn expect_refused(index: Int, text: Str, line_number: Int) {
   expect parse(lines.join("\n")) fails Mistake { line_number: some(line_number), .. }
 }
 
-// A resource, a job or a zone can have any name.
+// A job's resource, a job or a zone can have any name.
 fn takes_any_name(keyword: Str) -> Bool { keyword is "uses" | "shares" | "job" | "zone" }
 
 test "a slip in any word is refused with its line" {
@@ -241,7 +279,14 @@ test "a setting that's given twice is refused at the second" {
   for index, line in every_line {
     keyword = line.words().first() else continue
     if keyword == "#" or takes_any_name(keyword) { continue }
-    expect_refused(index, "{line}\n{line}", index + 2)
+
+    // A heading that's doubled leaves its first section with no limit, which is the earlier
+    // mistake.
+    expect_refused(
+      index,
+      "{line}\n{line}",
+      if keyword == "resource" { index + 1 } else { index + 2 },
+    )
   }
 }
 

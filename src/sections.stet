@@ -9,7 +9,7 @@ pub data Line { number: Int, keyword: Text, values: List<Text> }
 
 pub data Section { heading: Line, settings: List<Line> = [] }
 
-const headings: [Str; 3] = ["year", "zone", "job"]
+const headings: [Str; 4] = ["year", "zone", "job", "resource"]
 
 pub fn split(input: [u8]) -> List<Section> {
   var sections = List<Section>(), number = 0
@@ -19,8 +19,9 @@ pub fn split(input: [u8]) -> List<Section> {
     if headings.has(line.keyword) {
       sections.push(Section { heading: line })
     } else {
-      edit section = sections.last()
-        else fail line.mistake("expected 'year', 'zone' or 'job', but found '{line.keyword}'")
+      edit section = sections.last() else fail line.mistake(
+        "expected 'year', 'zone', 'job' or 'resource', but found '{line.keyword}'"
+      )
       section.settings.push(line)
     }
   }
