@@ -3,7 +3,7 @@ import ./clashes { Clash }
 import ./clock { Instant, WallTime }
 import ./irregular { Irregularity }
 import ./plan { Dependency, JobId, Plan, Resource }
-import ./sharing { Peak }
+import ./sharing { Overload, Peak }
 import ./timetable
 import ./truth { Subject }
 
@@ -12,6 +12,7 @@ pub data Findings {
   peaks: List<Peak>,
   irregularities: List<Irregularity>,
   overlaps: List<Clash>,
+  overloads: List<Overload>,
   early_starts: List<Clash>,
 }
 
@@ -25,20 +26,24 @@ pub fn find(schedule: Plan) -> Findings {
   )
 
   timetables = timetable.expand_all(schedule)
+  sharing.Usage { peaks, overloads } = sharing.find(schedule, timetables)
   Findings {
     run_counts: SideTable<JobId, Int>.filled_by(
       timetables.items,
       runs => runs.starts_in_year().size,
     ),
-    peaks: sharing.find_peaks(schedule, timetables),
+    peaks,
     irregularities: irregular.find(schedule),
     overlaps: clashes.find_overlaps(schedule, timetables),
+    overloads,
     early_starts: clashes.find_early_starts(schedule, timetables),
   }
 }
 
 // The number of causes.
-pub fn Findings.count(self) -> Int { @irregularities.size + @overlaps.size + @early_starts.size }
+pub fn Findings.count(self) -> Int {
+  @irregularities.size + @overlaps.size + @overloads.size + @early_starts.size
+}
 
 // The harms to avoid. The first is to pass a plan in which two runs can hold a resource in the same
 // minute though one of them needs it to itself, or a job can run twice at once. `a`'s run is the

@@ -156,6 +156,8 @@ data ModelJob {
   after_within: [Minutes?; 2],  // The age in its line for the next job, and for the one after that.
 }
 
+type ModelLimit = Int where 1 <= it <= 4
+
 // The clocks are watched for long enough to see any run that bears on the period.
 const watched_before = 5 * 1440
 const watched_after = 3 * 1440
@@ -206,8 +208,14 @@ fn offset_text(minutes: Int) -> Text {
   "{if minutes < 0 { "-" } else { "+" }}{(minutes.abs() / 60).zero_pad(2)}:{(minutes.abs() % 60).zero_pad(2)}"
 }
 
-fn file_text(zones: [Watched], jobs: [ModelJob]) -> Text {
+fn file_text(zones: [Watched], jobs: [ModelJob], limits: [ModelLimit?]) -> Text {
   var text = "year 2027\n"
+  for resource, limit in limits {
+    if limit is some(most) and jobs.any(job => job.needs[resource] is some(:shares)) {
+      text.add("resource r{resource}\nlimit {most}\n")
+    }
+  }
+
   for index, zone in zones {
     text.add("zone z{index}\noffset {offset_text(zone.first_offset)}\n")
     for (when, offset) in zone.changes {
@@ -239,17 +247,25 @@ fn file_text(zones: [Watched], jobs: [ModelJob]) -> Text {
 // A run is checked if its clock has reached the period, and hasn't yet passed it.
 data Run { start: Int, is_checked: Bool }
 
-// `other_start` is the run that the report names beside the first occurrence.
-data ModelTally { count: Int, first: Int, other_start: Int? = none }
+// `other_start` is the run that the report names beside the first occurrence. Over a limit,
+// `held_by` has a job's number for each place that it holds then.
+data ModelTally { count: Int, first: Int, other_start: Int? = none, held_by: List<Int> = [] }
 
 // The tally of each cause and certainty.
 type Tallies = Map<Text, ModelTally>
 
-fn note(edit tallies: Tallies, key: Text, when: Int, other_start: Int? = none) {
-  edit tally = tallies.get_or_insert(key, ModelTally { count: 0, first: when, other_start })
+fn note(
+  edit tallies: Tallies,
+  key: Text,
+  when: Int,
+  other_start: Int? = none,
+  held_by: List<Int> = [],
+) {
+  edit tally =
+    tallies.get_or_insert(key, ModelTally { count: 0, first: when, other_start, held_by })
   tally.count += 1
   if when < tally.first {
-    tally = ModelTally { count: tally.count, first: when, other_start }
+    tally = ModelTally { count: tally.count, first: when, other_start, held_by }
   }
 }
 
@@ -343,7 +359,12 @@ fn holders(
 // The certain and possible peaks of each resource that's shared.
 type Peaks = Map<Text, (Int, Int)>
 
-fn watch_places(jobs: [ModelJob], runs: [List<Run>]) -> Peaks {
+fn watch_places(
+  edit tallies: Tallies,
+  jobs: [ModelJob],
+  runs: [List<Run>],
+  limits: [ModelLimit?],
+) -> Peaks {
   var peaks = Peaks()
   for index, job in jobs {
     for resource, need in job.needs {
@@ -353,6 +374,13 @@ fn watch_places(jobs: [ModelJob], runs: [List<Run>]) -> Peaks {
         certain = holders(jobs, runs, resource, run.start, each => each.shortest())
         possible = holders(jobs, runs, resource, run.start, each => each.longest())
         peak = (max(peak.0, certain.size), max(peak.1, possible.size))
+        limit = limits[resource] else continue
+        key = "{index} r{resource} over {limit}"
+        if certain.size > limit {
+          note(edit tallies, "{key} certain", run.start, held_by: certain)
+        } else if possible.size > limit {
+          note(edit tallies, "{key} possible", run.start, held_by: possible)
+        }
       }
     }
   }
@@ -361,7 +389,12 @@ fn watch_places(jobs: [ModelJob], runs: [List<Run>]) -> Peaks {
 }
 
 // Returns the tallies, each job's number of runs and the peaks.
-fn model(zones: [Watched], jobs: [ModelJob], period_start: Int) -> (Tallies, List<Int>, Peaks) {
+fn model(
+  zones: [Watched],
+  jobs: [ModelJob],
+  limits: [ModelLimit?],
+  period_start: Int,
+) -> (Tallies, List<Int>, Peaks) {
   var tallies = Tallies(), runs = List<List<Run>>()
   for index, job in jobs {
     runs.push(watch_job(edit tallies, index, job, zones[job.zone()], period_start))
@@ -394,11 +427,17 @@ fn model(zones: [Watched], jobs: [ModelJob], period_start: Int) -> (Tallies, Lis
     }
   }
 
-  (tallies, runs.map(own => own.count(run => run.is_checked)), watch_places(jobs, runs))
+  peaks = watch_places(edit tallies, jobs, runs, limits)
+  (tallies, runs.map(own => own.count(run => run.is_checked)), peaks)
 }
 
 fn tally_of(tally: clashes.Tally) -> ModelTally {
   ModelTally { count: tally.count, first: tally.first.start, other_start: tally.first.other_start }
+}
+
+fn holding_of(tally: sharing.Tally) -> ModelTally {
+  held_by = tally.holders.flat_map(holder => List.filled(holder.runs, Int(holder.job)))
+  ModelTally { count: tally.count, first: tally.first, held_by }
 }
 
 // Fails if a cause is listed twice.
@@ -429,6 +468,12 @@ fn tallies_of(found: Findings) -> Tallies {
     if clash.possible is some(tally) { entries.push(("{key} possible", tally_of(tally))) }
   }
 
+  for overload in found.overloads {
+    key = "{Int(overload.job)} {overload.resource} over {overload.limit}"
+    if overload.certain is some(tally) { entries.push(("{key} certain", holding_of(tally))) }
+    if overload.possible is some(tally) { entries.push(("{key} possible", holding_of(tally))) }
+  }
+
   tallies = Map.of_pairs(entries)
   expect tallies.size == entries.size
   tallies
@@ -438,11 +483,13 @@ test "agrees with a minute-by-minute model" (
   season: Season,
   zones: [ModelZone; 2],
   jobs: [ModelJob; 3],
+  limits: [ModelLimit?; 2],
 ) {
   watched = zones.map(zone => zone.watch(season.start()))
-  var schedule = plan_file.parse(file_text(watched, jobs))
+  var schedule = plan_file.parse(file_text(watched, jobs, limits))
   schedule.period = Period { first: date(season.first_day), last: date_at(season.start() + 1440) }
   found = find(schedule)
   peaks = Map.of(found.peaks, peak => (peak.resource, (peak.certain, peak.possible)))
-  expect (tallies_of(found), found.run_counts.items, peaks) == model(watched, jobs, season.start())
+  expect (tallies_of(found), found.run_counts.items, peaks)
+    == model(watched, jobs, limits, season.start())
 }

@@ -5,7 +5,7 @@ import ./clock { Instant, Zone }
 import ./plan { Period }
 
 pub type Pattern =
-  | near_clock_change          // Within a day of a change in either job's zone.
+  | near_clock_change          // Within a day of a change in the zone of a job that's involved.
   | zones_apart(minutes: Int)  // The first zone is this far ahead, as it isn't all year.
   | near_month_end             // In the first or last `month_end_days` of a month.
 
@@ -24,11 +24,23 @@ pub fn find(starts: [Instant], zone: Zone, other_zone: Zone, period: Period) -> 
     patterns.push(:zones_apart(first_lead))
   }
 
-  if starts.all(start => is_near_month_end(clock.date_of(zone.wall_time(start)))) {
-    patterns.push(:near_month_end)
+  if are_near_month_end(starts, zone) { patterns.push(:near_month_end) }
+  patterns
+}
+
+// The same for a cause that involves any number of jobs, which are in `zones`. It names no gap.
+pub fn find_among(starts: [Instant], zone: Zone, zones: [Zone]) -> List<Pattern> {
+  var patterns = List<Pattern>()
+  if starts.all(start => zones.any(each => is_near_change(each, start))) {
+    patterns.push(:near_clock_change)
   }
 
+  if are_near_month_end(starts, zone) { patterns.push(:near_month_end) }
   patterns
+}
+
+fn are_near_month_end(starts: [Instant], zone: Zone) -> Bool {
+  starts.all(start => is_near_month_end(clock.date_of(zone.wall_time(start))))
 }
 
 fn is_near_change(zone: Zone, instant: Instant) -> Bool {

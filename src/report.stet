@@ -2,12 +2,14 @@
 import time
 import ./calendar { MissingDay }
 import ./clashes { Clash, Tally }
-import ./compare { Occurrence }
+import ./clock { Instant, Zone }
+import ./compare { Certainty, Occurrence }
 import ./findings { Findings }
 import ./irregular { Irregularity }
 import ./overview
 import ./patterns { Pattern }
-import ./plan { Durations, Plan }
+import ./plan { Durations, JobId, Plan }
+import ./sharing { Holder, Overload }
 import ./wording
 
 pub fn write(schedule: Plan, found: Findings) -> Text {
@@ -20,6 +22,7 @@ pub fn write(schedule: Plan, found: Findings) -> Text {
       found.irregularities.map(each => describe_irregularity(schedule, each)),
     )
     + section("OVERLAPS", found.overlaps.map(clash => describe_clash(schedule, clash)))
+    + section("OVER THE LIMIT", found.overloads.map(each => describe_overload(schedule, each)))
     + section(
       "STARTS BEFORE THE DATA IS READY",
       found.early_starts.map(clash => describe_clash(schedule, clash)),
@@ -91,17 +94,22 @@ fn headline(schedule: Plan, clash: Clash) -> Text {
 }
 
 fn describe_tally(schedule: Plan, clash: Clash, tally: Tally) -> Text {
-  first = wording.instant(tally.first.start, schedule.zone_of(clash.job))
-  "  {tally.first.certainty.name}: {tally.count.with_noun("time")}, first on {first}\n"
+  zone = schedule.zone_of(clash.job)
+  count_line(tally.first.certainty, tally.count, tally.first.start, zone)
     + "    {explain(schedule, clash, tally.first)}\n"
-    + tally.patterns
-      .map(pattern => "    Only {describe_pattern(schedule, clash, pattern)}.\n")
-      .join("")
+    + only_lines(tally.patterns, zone.name, schedule.zone_of(clash.other).name)
 }
 
-fn describe_pattern(schedule: Plan, clash: Clash, pattern: Pattern) -> Text {
-  zone = schedule.zone_of(clash.job).name
-  other_zone = schedule.zone_of(clash.other).name
+fn count_line(certainty: Certainty, count: Int, first: Instant, zone: Zone) -> Text {
+  "  {certainty.name}: {count.with_noun("time")}, first on {wording.instant(first, zone)}\n"
+}
+
+// The zones' names are only for a line about the gap between them.
+fn only_lines(found: [Pattern], zone: Str, other_zone: Str) -> Text {
+  found.map(pattern => "    Only {describe_pattern(pattern, zone, other_zone)}.\n").join("")
+}
+
+fn describe_pattern(pattern: Pattern, zone: Str, other_zone: Str) -> Text {
   match pattern {
     :near_clock_change => "within a day of a clock change"
     :near_month_end => "within {patterns.month_end_days} days of a month's end"
@@ -137,4 +145,33 @@ fn describe_durations(takes: Durations) -> Text {
   } else {
     "{shortest} to {wording.duration(takes.longest)}"
   }
+}
+
+fn describe_overload(schedule: Plan, overload: Overload) -> Text {
+  Overload { job, resource, limit, certain, possible } = overload
+  var text =
+    "{schedule.jobs[job].name} starts with {resource} over its limit of {limit.with_commas()}\n"
+  if certain is some(tally) { text.add(describe_holding(schedule, job, :certain, tally)) }
+  if possible is some(tally) { text.add(describe_holding(schedule, job, :possible, tally)) }
+  text
+}
+
+fn describe_holding(
+  schedule: Plan,
+  job: JobId,
+  certainty: Certainty,
+  tally: sharing.Tally,
+) -> Text {
+  zone = schedule.zone_of(job)
+  runs = tally.holders.sum(holder => holder.runs).with_noun("run")
+  hold = if certainty is :certain { "hold" } else { "can hold" }
+  names = tally.holders.map(holder => describe_holder(schedule, holder))
+  count_line(certainty, tally.count, tally.first, zone)
+    + "    {runs} {hold} it then: {names.join(", ")}.\n"
+    + only_lines(tally.patterns, zone.name, zone.name)
+}
+
+fn describe_holder(schedule: Plan, holder: Holder) -> Text {
+  name = schedule.jobs[holder.job].name
+  if holder.runs == 1 { name } else { "{name} ({holder.runs.with_noun("run")})" }
 }
