@@ -4,6 +4,7 @@ import ./clock { Instant, WallTime }
 import ./irregular { Irregularity }
 import ./plan { Dependency, JobId, Plan, Resource }
 import ./sharing { Overload, Peak }
+import ./sharing_truth
 import ./timetable
 import ./truth { Subject }
 
@@ -24,6 +25,7 @@ pub fn find(schedule: Plan) -> Findings {
     schedule,
     subject => not truth.is_overlap(subject),
   )
+  claim sharing_truth.has_every_peak(result.peaks, schedule)
 
   timetables = timetable.expand_all(schedule)
   sharing.Usage { peaks, overloads } = sharing.find(schedule, timetables)

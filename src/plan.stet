@@ -141,6 +141,11 @@ pub fn Job.shares(self, name: Str) -> Bool {
 
 // Lists them in the order that `shares` lines first name them.
 pub fn Plan.shared_resources(self) -> List<Text> {
+  claim every name: Text { result.has(name) == @jobs.any(job => job.shares(name)) }
+  claim every j in 0..result.size {
+    every i in 0..j { result[i] != result[j] }
+  }
+
   var names = List<Text>()
   for job in @jobs {
     for resource in job.resources {

@@ -1,11 +1,15 @@
 // Counts the places that are held in each shared resource, and finds the runs that start with one
 // over its limit. A run that shares a resource holds one place in it.
+part proofs/sharing
+
+import ./clashes
 import ./clock { Instant, Zone, minutes_per_day }
 import ./compare { Certainty }
 import ./occupancy { Counter, Occupancy }
 import ./patterns { Pattern }
 import ./plan { Durations, JobId, Limit, Minutes, Plan, ZoneId }
-import ./timetable { Timetables }
+import ./sharing_truth { is_sharing_run, places, places_of, shares }
+import ./timetable { Timetables, is_expansion }
 
 // The most places that are held as any of a resource's sharing runs in the year starts, with the
 // shortest durations and with the longest.
@@ -32,8 +36,15 @@ type Pool {
 }
 
 pub fn find(schedule: Plan, timetables: Timetables) -> Usage {
+  proved require is_expansion(timetables, schedule)
+  claim sharing_truth.has_every_peak(result.peaks, schedule)
+
+  resources = schedule.shared_resources()
   var peaks = List<Peak>(), overloads = List<Overload>()
-  for resource in schedule.shared_resources() {
+  for index, resource in resources {
+    invariant peaks.map(peak => peak.resource) == resources[..index]
+    invariant every peak in peaks { sharing_truth.is_exact_peak(schedule, peak) }
+
     pool = Pool {
       schedule,
       timetables,
@@ -42,7 +53,7 @@ pub fn find(schedule: Plan, timetables: Timetables) -> Usage {
       most: count_places(schedule, timetables, resource, :possible),
     }
 
-    peaks.push(Peak { resource, certain: pool.peak(pool.fewest), possible: pool.peak(pool.most) })
+    peaks.push(Peak { resource, certain: pool.peak(:certain), possible: pool.peak(:possible) })
     if schedule.limits.get(resource) is some(limit) { overloads.append(pool.overloads(limit)) }
   }
 
@@ -64,12 +75,33 @@ fn count_places(
   resource: Str,
   certainty: Certainty,
 ) -> Occupancy {
+  proved require is_expansion(timetables, schedule)
+  claim has_places(result, schedule, resource, certainty)
+
   var counter = Counter.new(
     clock.midnight(schedule.period.first) - minutes_per_day,
     clock.next_midnight(schedule.period.last) + minutes_per_day,
   )
   for id: JobId, job in schedule.jobs {
+    invariant every now: Instant {
+      counter.covers(now) == is_counted(schedule, now)
+        and (not counter.covers(now)
+          or counter.going(now) == schedule.jobs[..Int(id)].sum(
+            done => places_of(schedule, done, resource, now, certainty)
+          ))
+    }
+
     if job.shares(resource) {
+      prove every now: Instant {
+        if is_counted(schedule, now) {
+          timetables[id].starts.count(
+            start => start <= now < start + holding_time(job.takes, certainty)
+          ) == places_of(schedule, job, resource, now, certainty)
+        }
+      } by {
+        sees_the_places(timetables, schedule, id, resource, now, certainty)
+      }
+
       counter.add_runs(timetables[id].starts, holding_time(job.takes, certainty))
     }
   }
@@ -77,17 +109,73 @@ fn count_places(
   counter.finish()
 }
 
-fn Pool.peak(self, held: Occupancy) -> Int {
+fn Pool.held(self, now: Instant, certainty: Certainty) -> Int {
+  proved require @is_ready()
+  claim result == places(@schedule, @resource, now, certainty)
+
+  match certainty {
+    :certain => @fewest.at(now)
+    :possible => @most.at(now)
+  }
+}
+
+fn Pool.peak(self, certainty: Certainty) -> Int {
+  proved require @is_ready()
+  claim sharing_truth.is_peak(@schedule, @resource, certainty, result)
+
   var most = 0
   for id: JobId, job in @schedule.jobs {
+    invariant every done: JobId, start: Instant {
+      if Int(done) < id and is_sharing_run(@schedule, done, @resource, start) {
+        places(@schedule, @resource, start, certainty) <= most
+      }
+    }
+
+    invariant most == 0 or any done: JobId, start: Instant {
+      is_sharing_run(@schedule, done, @resource, start)
+        and places(@schedule, @resource, start, certainty) == most
+    }
+
     if not job.shares(@resource) { continue }
-    for start in @timetables[id].starts_in_year() { most = max(most, held.at(start)) }
+    most = max(most, @peak_of(id, certainty))
+  }
+
+  most
+}
+
+fn Pool.peak_of(self, job: JobId, certainty: Certainty) -> Int {
+  proved require @is_ready(), @is_sharer(job)
+  claim every start: Instant {
+    if is_sharing_run(@schedule, job, @resource, start) {
+      places(@schedule, @resource, start, certainty) <= result
+    }
+  }
+
+  claim result == 0 or any start: Instant {
+    is_sharing_run(@schedule, job, @resource, start)
+      and places(@schedule, @resource, start, certainty) == result
+  }
+
+  proof sees_the_runs(@timetables, @schedule, job, @resource)
+  starts = @timetables[job].starts_in_year()
+  var most = 0
+  for index, start in starts {
+    invariant every done in starts[..index] {
+      places(@schedule, @resource, done, certainty) <= most
+    }
+
+    invariant most == 0
+      or any done in starts { places(@schedule, @resource, done, certainty) == most }
+
+    most = max(most, @held(start, certainty))
   }
 
   most
 }
 
 fn Pool.overloads(self, limit: Limit) -> List<Overload> {
+  proved require @is_ready()
+
   zones = @zones()
   var found = List<Overload>()
   for id: JobId, job in @schedule.jobs {
@@ -114,9 +202,11 @@ fn Pool.zones(self) -> List<Zone> {
 
 // Says whether a sharing run that starts at `start` is over the limit.
 fn Pool.verdict(self, start: Instant, limit: Limit) -> Certainty? {
-  if @fewest.at(start) > limit {
+  proved require @is_ready()
+
+  if @held(start, :certain) > limit {
     :certain
-  } else if @most.at(start) > limit {
+  } else if @held(start, :possible) > limit {
     :possible
   } else {
     none
@@ -124,6 +214,8 @@ fn Pool.verdict(self, start: Instant, limit: Limit) -> Certainty? {
 }
 
 fn Pool.tally(self, job: JobId, limit: Limit, certainty: Certainty, zones: [Zone]) -> Tally? {
+  proved require @is_ready()
+
   starts = @timetables[job].starts_in_year().filter(start => @verdict(start, limit) == certainty)
   first = try starts.first()
   Tally {
