@@ -26,6 +26,7 @@ pub fn find(schedule: Plan) -> Findings {
     subject => not truth.is_overlap(subject),
   )
   claim sharing_truth.has_every_peak(result.peaks, schedule)
+  claim sharing_truth.is_whole_truth(result.overloads, schedule, (_, _) => true)
 
   timetables = timetable.expand_all(schedule)
   sharing.Usage { peaks, overloads } = sharing.find(schedule, timetables)

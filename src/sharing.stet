@@ -8,7 +8,7 @@ import ./compare { Certainty }
 import ./occupancy { Counter, Occupancy }
 import ./patterns { Pattern }
 import ./plan { Durations, JobId, Limit, Minutes, Plan, ZoneId }
-import ./sharing_truth { is_sharing_run, places, places_of, shares }
+import ./sharing_truth { is_sharing_run, is_whole_truth, places, places_of, shares }
 import ./timetable { Timetables, is_expansion }
 
 // The most places that are held as any of a resource's sharing runs in the year starts, with the
@@ -38,12 +38,14 @@ type Pool {
 pub fn find(schedule: Plan, timetables: Timetables) -> Usage {
   proved require is_expansion(timetables, schedule)
   claim sharing_truth.has_every_peak(result.peaks, schedule)
+  claim is_whole_truth(result.overloads, schedule, (_, _) => true)
 
   resources = schedule.shared_resources()
   var peaks = List<Peak>(), overloads = List<Overload>()
   for index, resource in resources {
     invariant peaks.map(peak => peak.resource) == resources[..index]
     invariant every peak in peaks { sharing_truth.is_exact_peak(schedule, peak) }
+    invariant is_whole_truth(overloads, schedule, (_, name) => resources[..index].has(name))
 
     pool = Pool {
       schedule,
@@ -174,11 +176,14 @@ fn Pool.peak_of(self, job: JobId, certainty: Certainty) -> Int {
 }
 
 fn Pool.overloads(self, limit: Limit) -> List<Overload> {
-  proved require @is_ready()
+  proved require @is_ready(), @has_limit(limit)
+  claim is_whole_truth(result, @schedule, (_, name) => name == @resource)
 
   zones = @zones()
   var found = List<Overload>()
   for id: JobId, job in @schedule.jobs {
+    invariant is_whole_truth(found, @schedule, (done, name) => Int(done) < id and name == @resource)
+
     if not job.shares(@resource) { continue }
     certain = @tally(id, limit, :certain, zones)
     possible = @tally(id, limit, :possible, zones)
@@ -213,10 +218,40 @@ fn Pool.verdict(self, start: Instant, limit: Limit) -> Certainty? {
   }
 }
 
-fn Pool.tally(self, job: JobId, limit: Limit, certainty: Certainty, zones: [Zone]) -> Tally? {
-  proved require @is_ready()
+fn Pool.starts_over(self, job: JobId, limit: Limit, certainty: Certainty) -> List<Instant> {
+  proved require @is_ready(), @is_sharer(job), @has_limit(limit)
+  claim clock.is_ascending(result)
+  claim every start: Instant {
+    result.has(start) == (sharing_truth.verdict(@schedule, job, @resource, start) == certainty)
+  }
 
-  starts = @timetables[job].starts_in_year().filter(start => @verdict(start, limit) == certainty)
+  proof sees_the_runs(@timetables, @schedule, job, @resource)
+  starts = @timetables[job].starts_in_year()
+  var over = List<Instant>()
+  for index, start in starts {
+    invariant clock.is_ascending(over)
+    invariant every done: Instant {
+      over.has(done)
+        == (starts[..index].has(done)
+          and sharing_truth.verdict(@schedule, job, @resource, done) == certainty)
+    }
+
+    if @verdict(start, limit) == certainty { over.push(start) }
+  }
+
+  over
+}
+
+fn Pool.tally(self, job: JobId, limit: Limit, certainty: Certainty, zones: [Zone]) -> Tally? {
+  proved require @is_ready(), @is_sharer(job), @has_limit(limit)
+  claim sharing_truth.is_tally_of(@schedule, job, @resource, certainty, result)
+
+  starts = @starts_over(job, limit, certainty)
+  proof same_members_sorted(
+    starts,
+    sharing_truth.occurrences(@schedule, job, @resource, certainty),
+    (a, b) => a < b,
+  )
   first = try starts.first()
   Tally {
     count: starts.size,
@@ -227,20 +262,50 @@ fn Pool.tally(self, job: JobId, limit: Limit, certainty: Certainty, zones: [Zone
 }
 
 fn Pool.holders(self, now: Instant, certainty: Certainty) -> List<Holder> {
+  proved require @is_ready(), is_counted(@schedule, now)
+  claim sharing_truth.names_holders(@schedule, @resource, now, certainty, result)
+
   var found = List<Holder>()
   for id: JobId, job in @schedule.jobs {
+    invariant every holder in found {
+      Int(holder.job) < id
+        and holder.runs > 0
+        and holder.runs
+          == places_of(@schedule, @schedule.jobs[holder.job], @resource, now, certainty)
+    }
+
+    invariant found.sum(holder => holder.runs) == @schedule.jobs[..Int(id)].sum(
+      done => places_of(@schedule, done, @resource, now, certainty)
+    )
+
     if not job.shares(@resource) { continue }
-    minutes = holding_time(job.takes, certainty)
-    runs = @timetables[id].starts_between(now - minutes + 1, now + 1).size
+    runs = @held_by(id, now, certainty)
     if runs > 0 { found.push(Holder { job: id, runs }) }
   }
 
   found
 }
 
+fn Pool.held_by(self, job: JobId, now: Instant, certainty: Certainty) -> Size {
+  proved require @is_ready(), @is_sharer(job), is_counted(@schedule, now)
+  claim result == places_of(@schedule, @schedule.jobs[job], @resource, now, certainty)
+
+  minutes = holding_time(@schedule.jobs[job].takes, certainty)
+  going = @timetables[job].starts_between(now - minutes + 1, now + 1)
+  proof sees_the_places(@timetables, @schedule, job, @resource, now, certainty)
+  proof same_members_sorted(
+    going,
+    @timetables[job].starts.filter(start => start <= now < start + minutes),
+    (a, b) => a < b,
+  )
+  going.size
+}
+
 // Those with a certain occurrence come first, and each group is in order of time. Ties go by the
 // file's order of jobs, and then by the job's order of resources.
 fn most_urgent_first(found: [Overload], schedule: Plan) -> List<Overload> {
+  claim is_permutation(result, found)
+
   found.sorted_by(overload => {
     leading = overload.certain else overload.possible else panic("an overload has a tally")
     position = schedule.jobs[overload.job].resources.find_where(

@@ -1,9 +1,10 @@
-// Says how many places are held in a shared resource, straight from the plan and for all of time.
-// Nothing here runs. The claims in sharing.stet hold it to this, so it mustn't share their code.
-import ./clock { Instant }
+// Says how many places are held in a shared resource, and which runs are over its limit, straight
+// from the plan. Nothing here runs. The claims in sharing.stet hold the findings to it, so it
+// mustn't share their code.
+import ./clock { Instant, minutes_per_day }
 import ./compare { Certainty }
 import ./plan { Job, JobId, Plan }
-import ./sharing { Peak }
+import ./sharing { Holder, Overload, Peak, Tally }
 import ./truth
 
 pub spec fn shares(job: Job, resource: Str) -> Bool {
@@ -73,4 +74,109 @@ pub spec fn lists_shared(names: [Text], schedule: Plan) -> Bool {
 pub spec fn has_every_peak(peaks: [Peak], schedule: Plan) -> Bool {
   lists_shared(peaks.map(peak => peak.resource), schedule)
     and every peak in peaks { is_exact_peak(schedule, peak) }
+}
+
+// A run is certain to be over the limit if it's so with every job's shortest duration, and
+// otherwise that's possible if it's so with the longest.
+pub spec fn verdict(schedule: Plan, id: JobId, resource: Str, start: Instant) -> Certainty? {
+  limit = try schedule.limits.get(resource)
+  if not is_sharing_run(schedule, id, resource, start) {
+    none
+  } else if places(schedule, resource, start, :certain) > limit {
+    :certain
+  } else if places(schedule, resource, start, :possible) > limit {
+    :possible
+  } else {
+    none
+  }
+}
+
+// Lists the start of every run of the job that has this verdict, in order.
+pub spec fn occurrences(
+  schedule: Plan,
+  id: JobId,
+  resource: Str,
+  certainty: Certainty,
+) -> [Instant] {
+  claim clock.is_ascending(result)
+  claim every start: Instant {
+    result.has(start) == (verdict(schedule, id, resource, start) == certainty)
+  }
+
+  from = clock.midnight(schedule.period.first) - minutes_per_day
+  until = clock.next_midnight(schedule.period.last) + minutes_per_day
+  prove every start: Instant {
+    if verdict(schedule, id, resource, start) is not none { from <= start < until }
+  } by {
+    truth.year_is_near(schedule, id, start)
+  }
+
+  clock.each_minute(from, until)
+    .filter(start => verdict(schedule, id, resource, start) == certainty)
+}
+
+// `holders` has each job that holds places at `now`, in the file's order and with its number of
+// them.
+pub spec fn names_holders(
+  schedule: Plan,
+  resource: Str,
+  now: Instant,
+  certainty: Certainty,
+  holders: [Holder],
+) -> Bool {
+  every holder in holders {
+    holder.runs > 0
+      and schedule.jobs.get(Int(holder.job)) is some(job)
+      and holder.runs == places_of(schedule, job, resource, now, certainty)
+  }
+    and every j in 0..holders.size {
+      every i in 0..j { holders[i].job < holders[j].job }
+    }
+    and holders.sum(holder => holder.runs) == places(schedule, resource, now, certainty)
+}
+
+// There's a tally just if some run has this verdict, and it has their number and the first of them.
+pub spec fn is_tally_of(
+  schedule: Plan,
+  id: JobId,
+  resource: Str,
+  certainty: Certainty,
+  tally: Tally?,
+) -> Bool {
+  starts = occurrences(schedule, id, resource, certainty)
+  match tally {
+    none => starts.size == 0
+    some(Tally { count, first, holders, .. }) => count == starts.size
+      and starts.first() == first
+      and names_holders(schedule, resource, first, certainty, holders)
+  }
+}
+
+pub spec fn is_exact(schedule: Plan, found: Overload) -> Bool {
+  schedule.limits.get(found.resource) == found.limit
+    and (found.certain is not none or found.possible is not none)
+    and is_tally_of(schedule, found.job, found.resource, :certain, found.certain)
+    and is_tally_of(schedule, found.job, found.resource, :possible, found.possible)
+}
+
+// Of the jobs and resources that are `covered`, `found` has each pair that's ever over the limit,
+// once and exactly. It has nothing else.
+pub spec fn is_whole_truth(
+  found: [Overload],
+  schedule: Plan,
+  covered: fn(JobId, Text) -> Bool,
+) -> Bool {
+  every each in found {
+    covered(each.job, each.resource) and is_exact(schedule, each)
+  }
+    and every j in 0..found.size {
+      every i in 0..j {
+        found[i].job != found[j].job or found[i].resource != found[j].resource
+      }
+    }
+    and every id: JobId, resource: Text, start: Instant {
+      if covered(id, resource) and verdict(schedule, id, resource, start) is not none {
+        found.any(each => each.job == id and each.resource == resource)
+      }
+    }
 }

@@ -99,7 +99,7 @@ pub spec fn occurrences(schedule: Plan, subject: Subject, certainty: Certainty) 
 }
 
 // A job's year is within a day of the same dates in UTC.
-proof fn year_is_near(schedule: Plan, id: JobId, instant: Instant) {
+pub proof fn year_is_near(schedule: Plan, id: JobId, instant: Instant) {
   spec end = clock.next_midnight(schedule.period.last)
   claim if is_in_year(schedule, id, instant) {
     clock.midnight(schedule.period.first) - minutes_per_day < instant < end + minutes_per_day

@@ -25,6 +25,8 @@ spec fn Pool.is_sharer(self, id: JobId) -> Bool {
   @schedule.jobs.get(Int(id)) is some(job) and shares(job, @resource)
 }
 
+spec fn Pool.has_limit(self, limit: Limit) -> Bool { @schedule.limits.get(@resource) == limit }
+
 // A timetable has all the runs that hold a place, in any minute that's counted.
 proof fn sees_the_places(
   timetables: Timetables,
