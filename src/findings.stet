@@ -135,3 +135,36 @@ pub proof fn a_clean_plan_keeps_its_times(schedule: Plan, id: JobId, due: WallTi
     irregular.befalls(:repeated_time, schedule.jobs[id], zone, schedule.period)
   }
 }
+
+// The fourth is to pass one in which more runs than a resource's limit can share it in the same
+// minute, or to give a peak that's too low to be a safe limit. `last` is the latest of those runs
+// to start.
+pub proof fn a_clean_plan_keeps_its_limits(
+  schedule: Plan,
+  resource: Text,
+  runs: [sharing_truth.Run],
+  last: sharing_truth.Run,
+  now: Instant,
+) {
+  require sharing_truth.are_sharing_at(schedule, resource, runs, now)
+  require runs.has(last), runs.all(run => run.start <= last.start)
+  require truth.is_in_year(schedule, last.job, last.start)
+  claim if find(schedule) returns found and schedule.limits.get(resource) is some(limit) {
+    runs.size <= limit or found.count() > 0
+  }
+
+  claim if find(schedule) returns found {
+    found.peaks.any(peak => peak.resource == resource and runs.size <= peak.possible)
+  }
+
+  sharing_truth.each_run_has_a_place(schedule, resource, runs, last.start, schedule.jobs.size)
+  prove runs.size <= sharing_truth.places(schedule, resource, last.start, :possible)
+  prove sharing_truth.is_sharing_run(schedule, last.job, resource, last.start)
+  if find(schedule) returns found {
+    sharing_truth.has_a_peak(found.peaks, schedule, last.job, resource, last.start)
+  }
+
+  prove if schedule.limits.get(resource) is some(limit) and runs.size > limit {
+    sharing_truth.verdict(schedule, last.job, resource, last.start) is not none
+  }
+}

@@ -1,6 +1,8 @@
 // Says how many places are held in a shared resource, and which runs are over its limit, straight
 // from the plan. Nothing here runs. The claims in sharing.stet hold the findings to it, so it
 // mustn't share their code.
+part proofs/sharing_truth
+
 import ./clock { Instant, minutes_per_day }
 import ./compare { Certainty }
 import ./plan { Job, JobId, Plan }
@@ -179,4 +181,18 @@ pub spec fn is_whole_truth(
         found.any(each => each.job == id and each.resource == resource)
       }
     }
+}
+
+// One run, with the time that it really takes.
+pub data Run { job: JobId, start: Instant, minutes: Int }
+
+// These are different runs of jobs that share the resource, and all of them are going at `now`.
+pub spec fn are_sharing_at(schedule: Plan, resource: Str, runs: [Run], now: Instant) -> Bool {
+  runs.all_distinct(run => (run.job, run.start)) and every run in runs {
+    schedule.jobs.get(Int(run.job)) is some(job)
+      and shares(job, resource)
+      and truth.starts_at(schedule, run.job, run.start)
+      and run.minutes <= job.takes.longest
+      and run.start <= now < run.start + run.minutes
+  }
 }
