@@ -159,7 +159,6 @@ pub proof fn a_clean_plan_keeps_its_limits(
 
   sharing_truth.each_run_has_a_place(schedule, resource, runs, last.start, schedule.jobs.size)
   prove runs.size <= sharing_truth.places(schedule, resource, last.start, :possible)
-  prove sharing_truth.is_sharing_run(schedule, last.job, resource, last.start)
   if find(schedule) returns found {
     sharing_truth.has_a_peak(found.peaks, schedule, last.job, resource, last.start)
   }

@@ -40,14 +40,7 @@ pub fn Counter.add_runs(edit self, starts: [Instant], minutes: Minutes) {
     }
   }
 
-  for index, start in starts {
-    invariant every now: Instant {
-      if @covers(now) {
-        @going(now)
-          == (old self).going(now) + starts[..index].count(each => each <= now < each + minutes)
-      }
-    }
-
+  for start in starts {
     @change_from(start, 1)
     @change_from(start + minutes, -1)
   }

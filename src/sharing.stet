@@ -2,7 +2,6 @@
 // over its limit. A run that shares a resource holds one place in it.
 part proofs/sharing
 
-import ./clashes
 import ./clock { Instant, Zone, minutes_per_day }
 import ./compare { Certainty }
 import ./occupancy { Counter, Occupancy }

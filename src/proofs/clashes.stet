@@ -19,7 +19,7 @@ proof fn counts_agree(
 }
 
 // A timetable's year is its job's, and within it the timetable has just the job's starts.
-pub proof fn sees_the_year(timetables: Timetables, schedule: Plan, job: JobId) {
+proof fn sees_the_year(timetables: Timetables, schedule: Plan, job: JobId) {
   require is_expansion(timetables, schedule), Int(job) < schedule.jobs.size
 
   spec own = timetables[job]

@@ -74,6 +74,4 @@ proof fn sees_the_runs(timetables: Timetables, schedule: Plan, id: JobId, resour
   claim every start: Instant {
     if own.year_start <= start < own.year_end { is_counted(schedule, start) }
   }
-
-  clashes.sees_the_year(timetables, schedule, id)
 }

@@ -18,7 +18,6 @@ pub proof fn each_run_has_a_place(
   if job_count > 0 {
     each_run_has_a_place(schedule, resource, runs, now, job_count - 1)
     own_runs_have_places(schedule, resource, runs, now, job_count - 1)
-    count_next_job(runs, job_count - 1)
   }
 }
 
@@ -40,11 +39,6 @@ proof fn own_runs_have_places(
     .filter(start => is_instant(start) and job.starts_at(schedule.zones[job.zone], start))
   prove every run in own { starts.has(run.start) }
   pigeonhole(own, run => run.start, starts)
-}
-
-proof fn count_next_job(runs: [Run], index: Int) {
-  claim runs.count(run => Int(run.job) < index + 1)
-    == runs.count(run => Int(run.job) < index) + runs.count(run => Int(run.job) == index)
 }
 
 pub proof fn has_a_peak(peaks: [Peak], schedule: Plan, id: JobId, resource: Text, start: Instant) {
