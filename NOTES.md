@@ -22,16 +22,12 @@ None.
 - An occurrence is one run that goes wrong. A run that starts during several of another job's runs
   counts once.
 - Two jobs can have three causes of overlap: they start together, or either starts during the other.
-- Two jobs that share a resource don't overlap on it. "Both use" lists only the resources that the two clash
-  on, in the order of the first-named job's `uses` and `shares` lines taken together.
-- A sharing run holds one place, even if it's over the limit, and a run that `uses` the resource holds none.
-  A job's own earlier runs count, and so do runs from outside the year.
-- A sharing run in its job's year is over the limit if more runs than that hold places in the minute when it
-  starts, counting itself and all that start with it. Each job gets one finding per resource.
+- "Both use" lists only the resources that the two jobs clash on, in the order of the first-named job's `uses`
+  and `shares` lines taken together.
+- A job gets one finding for each resource whose limit it's over. A run that's over it still holds a place.
 - Such a finding names the jobs that hold places at its first occurrence, in the file's order. They go by the
   shortest durations under "certain", and by the longest under "possible".
-- A peak is the most places held as any of a resource's sharing runs in the year starts, or 0 if none does.
-  The table has the shared resources in the order that `shares` lines first name them.
+- The table of peaks has the shared resources in the order that `shares` lines first name them.
 - Runs never wait for each other, and a job's data is judged only by the job that it names. So a problem
   is reported where it begins, and not again for each job further down the chain.
 - `after` always states an age, and the run that's needed is the latest to have started, even if an earlier
@@ -67,7 +63,7 @@ None.
 - A job that both uses and shares a resource is refused at the later line. A `resource` section is refused
   if it doesn't name exactly one resource, repeats another or names one that no job shares. Its heading is
   read like a `uses` line, so `resource db, DB` names one.
-- A `resource` section needs one limit from 1 to 1000, in digits alone, so `+2` and `1,000` are refused.
+- A `resource` section needs just one limit, in digits alone, so `+2` and `1,000` are refused.
 - Sections can come in any order, and indentation doesn't matter. A zone's changes have to be in order of
   time, and each has to change the offset. A change can be at 24:00.
 - Lines end with LF or CR LF. Any other line break within a line, even in a comment, is a mistake.

@@ -1,7 +1,7 @@
 # collide
 
-Expands a year of a business's recurring jobs across time zones, and finds skipped runs, overlaps and
-jobs that start before their data is ready.
+Expands a year of a business's recurring jobs across time zones, and finds skipped runs, overlaps, shared
+resources that go over their limits and jobs that start before their data is ready.
 
     stet release -o out/collide
     out/collide examples/retailer.jobs
@@ -38,7 +38,11 @@ couldn't be written (141 if a pipe was closed). The file name `-` reads standard
       in UTC
       takes 10m
       uses warehouse-db printer
+      shares ftp
       after export within 6h
+
+    resource ftp
+      limit 2                            # how many runs can share it at once, from 1 to 1000
 
 A zone has only the changes that you list, so a year from April 2027 needs those of spring 2028 too.
 If a zone's offset in the year's last minute differs from that in its first, a note says that a change may
@@ -56,6 +60,9 @@ out don't. A note isn't a finding, and doesn't affect the exit code.
 | `if-skipped drop` or `late` | Whether a run at a skipped time is lost (the default), or starts when the clocks jump. |
 | `if-repeated twice` or `once` | Whether a run at a repeated time starts both times (the default), or only the first. |
 
+Any number of runs can share a resource that has no `resource` section. A job can't both use and share the
+same resource.
+
 For a job that Vixie cron runs at a fixed time of day, write `if-skipped late` and `if-repeated once`.
 
 A cron expression has a minute, an hour, a day, a month and a weekday, with `*`, lists, ranges, steps
@@ -71,14 +78,26 @@ A step can be up to 60 minutes or 24 hours, which gives only its range's first v
   has lost no numbered day in that month, so `31,L` isn't reported.
 - **Overlaps:** a job that starts with or during another, if one `uses` a resource that the other uses or
   shares, or a job that starts during its own previous run.
+- **Over the limit:** a run that shares a resource, and starts in a minute when more runs than its limit
+  hold places in it. Each sharing run holds one until the minute when it ends. That includes the run itself,
+  all that start with it, its job's earlier runs and runs from outside the year, but none that `uses` it.
 - **Starts before the data is ready:** the job in an `after` line hasn't finished, or has no recent run.
+
+If any job shares anything, a table after the jobs shows what limit each resource needs:
+
+    Shared     Limit  Certain peak  Possible peak
+    warehouse      2             3              3
+    ftp         none             1              2
+
+A peak is the most places held as any of the resource's sharing runs in the year starts, with the shortest
+durations and with the longest. It's 0 if none starts.
 
 ## What's proved and what's tested
 
-The proofs begin with the zones and jobs as they were read from the file, and end with the list of
-findings, before it's put into words. src/truth.stet says what an overlap or an early start is, and
-the claims on `findings.find` sum up the rest. For every plan, given the days and times of day that each
-cron expression matches, these are proved:
+The proofs begin with the zones, jobs and limits as they were read from the file, and end with the list of
+findings, before it's put into words. src/truth.stet says what an overlap or an early start is,
+src/sharing_truth.stet says how many places are held, and the claims on `findings.find` sum up the rest. For
+every plan, given the days and times of day that each cron expression matches, these are proved:
 
 - **When a job starts.** It starts at just those UTC minutes when its zone's clock shows a due time. With
   `once` that's only the first showing, and with `late` a skipped run starts when the clocks jump over it.
@@ -93,14 +112,20 @@ cron expression matches, these are proved:
   called certain exactly when it happens with the shortest durations.
 - **Early starts.** For every `after` line, a run in the year is found exactly when its input has no
   recent run or can be unfinished, and it's called certain exactly when the shortest duration doesn't help.
-- **The year's edges.** Those two hold against the other job's runs in any year, however long they take
-  and however far apart the zones are.
+- **Limits.** A sharing run in the year is found exactly when the longest durations put it over the limit,
+  and is called certain exactly when the shortest do. The jobs named beside a first occurrence are just
+  those that hold places then, in the file's order, each with its true number of runs.
+- **Peaks.** Each shared resource is listed once, with its true peaks. Whatever the runs really take within
+  their ranges, no more than the possible peak share it at once, if the last of them to start is in the year.
+- **The year's edges.** Those four hold against other runs in any year, however long they take and however
+  far apart the zones are.
 - **Counts.** Each cause is listed once, with its true count and its earliest occurrence, and a run is
   never counted as certain when it's only possible, or the reverse. The other job's run that's named
-  beside it is a real one that can still be going, and is sure to be if the finding is certain. For a
-  missing input, it's the next run within 24 hours.
-- **No findings.** If there are none, no run in the year starts while another can hold its resource,
-  starts without its data, or is due at a skipped or repeated time.
+  beside an overlap or an unfinished input is a real one that can still be going, and is sure to be if the
+  finding is certain. For a missing input, it's the next run within 24 hours.
+- **No findings.** If there are none, no run in the year starts while another job can hold its resource
+  (unless both share it), takes a shared resource over its limit, starts without its data, or is due at a
+  skipped or repeated time.
 - **A zone's offsets.** The two that are compared for the note on a missing change are the zone's in the
   first and last minutes of its own year. Comparing them for each zone, and writing the note, is only tested.
 - **Last days.** The rules behind `L`, `LW` and a form such as `friL` pick the month's last such day, and
@@ -116,17 +141,17 @@ The rest is only tested:
 - That a missing day is reported whenever a short month makes a job wait longer between runs than it does
   in July and August. This is tried for every range and step, and over 28 years for some late days along
   with `L`, `LW` and weekdays. It isn't tried where a date has to match both a day and a weekday.
-- The order of the findings, each job's number of runs, the notes, the "Only" lines, the report's text
-  and the exit code.
+- The order of the findings and the peaks, each job's number of runs, the resources that "both use" lists,
+  the notes, the "Only" lines, the report's text and the exit code.
 
 A model that watches the clocks minute by minute also checks the way from a file's text to its findings. It
-has three generated jobs over two days, in mid-year, at month ends or at New Year. They have two resources,
-up to two `after` lines each and expressions that name days, months and weekdays, and their two zones have
-up to three changes each.
+has three generated jobs over two days, in mid-year, at month ends or at New Year. They use or share two
+resources, with or without limits. They have up to two `after` lines each and expressions that name days,
+months and weekdays, and their two zones have up to three changes each.
 
 These are checked at run time: that the plan only refers to zones and jobs that it has, that a job names
 each input once, that the period has at least two days, and arithmetic and indexes where they aren't proved
 safe. The proofs say nothing of a run that fails such a check and panics.
 
 Thirty-six jobs that all run every minute on one resource take about 6 seconds and 240 MB, and a
-thousand daily jobs about a second.
+thousand daily jobs about a second. If the thirty-six share the resource, they take about a second too.

@@ -9,8 +9,9 @@ import ./plan_file
 import ./report
 import ./sections { Mistake }
 
-// Finds skipped runs, overlaps and jobs that start before their data is ready, in a year of the
-// schedules in FILE (or - for standard input). Exits with 1 if it finds any.
+// Finds skipped runs, overlaps, resources over their limits and jobs that start before their data
+// is ready, in a year of the schedules in FILE (or - for standard input).
+// Exits with 1 if it finds any.
 data Options { file: cli.FileOrDash }
 
 Options is cli.Cli { file as "FILE" }
