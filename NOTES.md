@@ -1,7 +1,10 @@
 # Notes
 
 ## Open questions about the spec
-None.
+- What should happen to a job that's still on, and comes `after` a paused one? The ticket for pausing says
+  that no finding names a paused job, but that would pass a job whose data never comes, against rule 4. So
+  each of its runs is reported as starting with no run of the paused job, and that finding names it. To
+  see the estate without it, pause that job too, or take out its `after` line.
 
 ## Rules that must always hold
 1. A run that's due at a local time which a clock change skips or repeats is always reported.
@@ -16,6 +19,7 @@ None.
 10. A run that can be over a limit is always reported, and is called certain exactly when the shortest
     durations put it over.
 11. Sharing never hides an overlap with a job that `uses` the resource.
+12. A paused job never overlaps with anything, and never holds a place in a shared resource.
 
 ## Other rules
 - A job may start in the minute when another ends. A run that takes 30m from 01:00 is over at 01:30.
@@ -58,6 +62,10 @@ None.
 - A zone's year begins when its clock first reaches the first day, and ends when it first reaches the day
   after the last. So a change at 00:30 on that next day is too late to alter the offset that the year ends
   at, even if it puts the clock back before midnight.
+- A paused job is never due, and counts as neither using nor sharing its resources. No note names it, and no
+  finding does, except as the missing input of a job that isn't paused. Its zone brings about no "Only" line.
+- A paused job's lines are read and refused like any other's, and it counts as a job that's in the file: an
+  `after` line can name it, and a `resource` section can name what only it shares.
 - Resource names ignore case and invisible characters, such as a zero-width space, and can be separated by
   commas. Job and zone names are exact.
 - A job that both uses and shares a resource is refused at the later line. A `resource` section is refused
