@@ -119,7 +119,7 @@ pub proof fn a_clean_plan_has_its_data(
 
 // The third is to pass one in which a run is due at a time that its clock doesn't show just once.
 pub proof fn a_clean_plan_keeps_its_times(schedule: Plan, id: JobId, due: WallTime) {
-  require Int(id) < schedule.jobs.size, schedule.jobs[id].calendar.is_due_at(due)
+  require Int(id) < schedule.jobs.size, schedule.jobs[id].is_due_at(due)
   require clock.midnight(schedule.period.first) <= due < clock.next_midnight(schedule.period.last)
 
   spec zone = schedule.zone_of(id)

@@ -27,7 +27,7 @@ pub spec fn Irregularity.kind(self) -> Kind {
 // Says whether at least one of the job's runs in the year has this kind of cause.
 pub spec fn befalls(kind: Kind, job: Job, zone: Zone, period: Period) -> Bool {
   due = job.calendar.due_between(period.first, period.last)
-  match kind {
+  not job.is_paused and match kind {
     :skipped_time => due.any(wall_time => zone.skips(wall_time))
     :repeated_time => due.any(wall_time => zone.repeats(wall_time))
     :missing_day(day) => period.dates().any(date => ends_without(date, job.calendar, day))
@@ -36,8 +36,9 @@ pub spec fn befalls(kind: Kind, job: Job, zone: Zone, period: Period) -> Bool {
 
 // It has its cause's true first occurrence and true count.
 pub spec fn Irregularity.is_exact(self, job: Job, zone: Zone, period: Period) -> Bool {
-  is_exact_at_changes(self, job.calendar.due_between(period.first, period.last), zone)
-    or is_exact_at_month_ends(self, job.calendar, period.dates())
+  not job.is_paused
+    and (is_exact_at_changes(self, job.calendar.due_between(period.first, period.last), zone)
+      or is_exact_at_month_ends(self, job.calendar, period.dates()))
 }
 
 spec fn has_each_cause_once(found: [Irregularity]) -> Bool {
@@ -85,6 +86,7 @@ fn of_job(id: JobId, job: Job, zone: Zone, period: Period) -> List<Irregularity>
     if befalls(kind, job, zone, period) { result.any(found => found.kind() == kind) }
   }
 
+  if job.is_paused { return [] }
   at_clock_changes(id, job.calendar.due_times(period.first, period.last), zone)
     + at_month_ends(id, job.calendar, period.dates())
 }

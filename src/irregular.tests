@@ -39,3 +39,8 @@ test "a year that starts within a month counts that month's end once" {
   schedule = plan_file.parse("year from 2027-02-15\njob a\nat 0 0 30 * *\nin UTC\ntakes 1m")
   expect find(schedule).map(found => found.count) == [1]
 }
+
+test "a paused job has no skipped or repeated time, and no missing day" {
+  job = "at 30 1 28,31 * fri#5; in London"
+  expect causes(job).size == 4 and causes("{job}; paused").is_empty()
+}

@@ -724,6 +724,58 @@ test "runs over a limit come before early starts" with scenarios {
   )
 }
 
+test "a paused job keeps its row, and isn't counted or checked" with scenarios {
+  plan = """
+    year 2027
+    zone London; offset +00:00; change 2027-03-28 01:00 to +01:00; change 2027-10-31 02:00 to +00:00
+    job export; at 0 9 * * *; in London; takes 10m
+    job old-report; paused  # off since the audit
+    at 30 1 28,31 * *; in London; takes 5d; after export within 1h
+    """
+  report = """
+    Checked 1 job from 2027-01-01 to 2027-12-31: no findings.
+
+    Job         Zone      Runs
+    export      London     365
+    old-report  London  paused
+    """
+  with_tool(() => { expect check(plan) == CommandResult { stdout: "{report}\n" } })
+}
+
+// The ticket has no finding name a paused job, but NOTES.md's rule 4 outranks that.
+test "a job that comes after a paused one never has its data" with scenarios {
+  with_tool(
+    () => expect_findings(
+      "job export; at 0 6 * * *; in UTC; takes 20m; paused;"
+        + "job report; at 0 7 * * *; in UTC; takes 1m; after export within 6h",
+      """
+        STARTS BEFORE THE DATA IS READY
+
+        report starts with no run of export in the last 6h
+          certain: 365 times, first on Fri 2027-01-01 07:00 UTC
+            export doesn't start in the next 24 hours either.
+        """,
+    )
+  )
+}
+
+test "a mistake in a paused job is refused with its line" with scenarios {
+  backup = "job backup; at 0 1 * * *; in UTC; takes 1h"
+  export = "job export; at 0 9 * * *; in UTC; takes 10m"
+  (jobs, message) = each(
+    ("{backup}; paused yes", "6: expected a line like 'paused'"),
+    ("{backup}; paused; uses db; paused", "8: 'paused' is given twice"),
+    (
+      "{export}; job backup; paused; at 0 25 * * *; in UTC; takes 1h",
+      "8: '25' isn't a valid hour: expected 0 to 23",
+    ),
+  )
+  with_tool(() => {
+    expect check("year 2027; {jobs}")
+      == CommandResult { exit_code: 2, stderr: "collide: plan.jobs:{message}\n" }
+  })
+}
+
 test "input that can't be used exits with 2" with scenarios {
   with_tool(() => {
     write_file("jobs.txt", "year 2027\njob a\n")

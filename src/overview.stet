@@ -9,7 +9,8 @@ import ./wording
 pub fn write(schedule: Plan, run_counts: SideTable<JobId, Int>, peaks: [Peak]) -> Text {
   var rows: List<List<Text>> = [["Job", "Zone", "Runs"]]
   for id: JobId, job in schedule.jobs {
-    rows.push([job.name, schedule.zone_of(id).name, run_counts[id].with_commas()])
+    runs = if job.is_paused { "paused" } else { run_counts[id].with_commas() }
+    rows.push([job.name, schedule.zone_of(id).name, runs])
   }
 
   var listing = unicode.format_table(rows, [:left, :left, :right])
@@ -44,6 +45,7 @@ fn doubts(schedule: Plan, run_counts: SideTable<JobId, Int>) -> List<Text> {
   }
 
   for id: JobId, job in schedule.jobs {
+    if job.is_paused { continue }
     if run_counts[id] == 0 { found.push("{job.name} never runs in this year") }
     for resource in job.resources {
       if schedule.jobs.count(user => user.resources.any(each => each.name == resource.name)) == 1 {

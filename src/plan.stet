@@ -83,6 +83,7 @@ pub data Job {
   after: Dependencies = [],
   if_skipped: IfSkipped = :drop,
   if_repeated: IfRepeated = :twice,
+  is_paused: Bool = false,
 }
 
 // The name is in the form of `unicode.name_key`, so that case doesn't matter.
@@ -119,10 +120,15 @@ pub spec fn Job.starts_for(self, zone: Zone, wall_time: WallTime, instant: Insta
   }
 }
 
+// A paused job is never due, whatever its calendar says.
+pub spec fn Job.is_due_at(self, wall_time: WallTime) -> Bool {
+  not @is_paused and @calendar.is_due_at(wall_time)
+}
+
 // Says whether a run starts at `instant`, which can be in any year.
 pub spec fn Job.starts_at(self, zone: Zone, instant: Instant) -> Bool {
   any wall_time: WallTime {
-    @calendar.is_due_at(wall_time) and @starts_for(zone, wall_time, instant)
+    @is_due_at(wall_time) and @starts_for(zone, wall_time, instant)
   }
 }
 

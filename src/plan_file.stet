@@ -126,7 +126,9 @@ fn parse_hours_and_minutes(text: Str) -> Int? {
 }
 
 fn parse_job(section: Section, zones: [Zone]) -> Job {
-  section.allow_only(["at", "in", "takes", "uses", "shares", "after", "if-skipped", "if-repeated"])
+  section.allow_only([
+    "at", "in", "takes", "uses", "shares", "after", "if-skipped", "if-repeated", "paused",
+  ])
   var job = Job {
     name: section.name(),
     calendar: parse_calendar(section.required("at")),
@@ -143,6 +145,11 @@ fn parse_job(section: Section, zones: [Zone]) -> Job {
   if section.optional("if-repeated") is some(line) {
     job.if_repeated = IfRepeated.from_name(line.values.join(" "))
       else fail line.mistake("expected 'twice' or 'once'")
+  }
+
+  if section.optional("paused") is some(line) {
+    if not line.values.is_empty() { fail line.unlike("paused") }
+    job.is_paused = true
   }
 
   job

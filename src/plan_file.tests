@@ -26,6 +26,14 @@ test "reads every setting, whatever the line endings" {
   expect job.if_skipped == :late and job.if_repeated == :once
 }
 
+test "'paused' can be anywhere in a job's section, and changes nothing else that's read" {
+  var lines = sample.lines().map(line => "{line}"), expected = parse(sample)
+  expect not expected.jobs[0].is_paused
+  lines.insert(each(2..=8), each("paused", "  paused  # since May"))
+  expected.jobs[0].is_paused = true
+  expect parse(lines.join("\n")) == expected
+}
+
 fn used(name: Str) -> Resource { Resource { name, access: :uses } }
 fn shared(name: Str) -> Resource { Resource { name, access: :shares } }
 
@@ -160,6 +168,7 @@ test "a mistake is refused with its line" {
     ("if-skipped late", "after load within 1h", 6, "there's no 'job load' in the file"),
     ("if-skipped late", "after export within 1h", 6, "a job can't come after itself"),
     ("late", "soon", 6, "expected 'drop' or 'late'"),
+    ("offset +00:00", "paused", 10, "'paused' isn't a setting of a zone (it has offset, change)"),
     ("once", "", 7, "expected 'twice' or 'once'"),
     (
       "zone London",
@@ -202,6 +211,10 @@ test "a mistake is refused with its line" {
     ("10-31", "01-31", 12, "a change has to be later than the one before it"),
   )
   expect parse(sample.replace(good, bad)) fails Mistake { line_number, reason }
+
+  // It's the same mistake in a paused job. The sample's blank line ends the job's section.
+  paused = sample.replace("\n\n", "\npaused\n")
+  expect parse(paused.replace(good, bad)) fails Mistake { line_number, reason }
 }
 
 // Every kind of line, with a comment and a blank line so that those have to be counted too.
@@ -224,6 +237,7 @@ const every_line: [Str] = [
   "resource ftp",
   "limit 2",
   "job load",
+  "paused",
   "at @daily",
   "in UTC",
   "takes 1m",
@@ -248,6 +262,7 @@ test "a slip in any word is refused with its line" {
       if position > 0 and takes_any_name(words[0]) { continue }
       for slip in ["{word}x", "x{word}", "{word} x", ""] {
         if slip is "uses x" | "shares x" { continue }
+        if slip == "" and words.size == 1 { continue }  // That leaves a blank line.
         var changed = copy words
         changed[position] = slip
         expect_refused(index, changed.join(" "), index + 1)

@@ -13,7 +13,9 @@ import ./sharing { Holder, Overload }
 import ./wording
 
 pub fn write(schedule: Plan, found: Findings) -> Text {
-  checked = "Checked {schedule.jobs.size.with_noun("job")} from {schedule.period.first} to {schedule.period.last}"
+  job_count = schedule.jobs.count(job => not job.is_paused)
+  checked =
+    "Checked {job_count.with_noun("job")} from {schedule.period.first} to {schedule.period.last}"
   outcome = if found.count() == 0 { "no findings" } else { found.count().with_noun("finding") }
   "{checked}: {outcome}.\n\n"
     + overview.write(schedule, found.run_counts, found.peaks)

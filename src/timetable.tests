@@ -56,3 +56,7 @@ test "runs are expanded as far back as any after line looks, wherever that line 
   )
   expect expand_all(schedule).items[0].starts.has(at("2026-12-01 00:00"))
 }
+
+test "a paused job has no run, in the year or on either side of it" {
+  expect timetable("at 30 1 * * *; in London; takes 40d; if-skipped late; paused").starts.is_empty()
+}
