@@ -742,6 +742,104 @@ test "a paused job keeps its row, and isn't counted or checked" with scenarios {
   with_tool(() => { expect check(plan) == CommandResult { stdout: "{report}\n" } })
 }
 
+test "a paused job overlaps nothing, and isn't one of a resource's users" with scenarios {
+  plan = """
+    year 2027
+    job load; at 15 3 * * *; in UTC; takes 30m to 1h20m; uses warehouse erp-db
+    job reindex; at 0 3 * * sun; in UTC; takes 1h to 3h; uses erp-db warehouse; paused
+    job cube; at 30 4 * * *; in UTC; takes 20m; uses warehouse
+    """
+  report = """
+    Checked 2 jobs from 2027-01-01 to 2027-12-31: 1 finding.
+
+    Job      Zone    Runs
+    load     UTC      365
+    reindex  UTC   paused
+    cube     UTC      365
+
+    Note: load is the only job that uses erp-db.
+
+    OVERLAPS
+
+    cube starts while load is running, and both use warehouse
+      possible: 365 times, first on Fri 2027-01-01 04:30 UTC
+        load started 1h15m earlier, at 03:15 UTC, and takes 30m to 1h20m.
+    """
+  with_tool(() => {
+    expect check(plan) == CommandResult { exit_code: 1, stdout: "{report}\n" }
+  })
+}
+
+test "a paused job has no part in the peaks or their order, and its resource's section can stay"
+    with scenarios {
+  plan = """
+    year 2027
+    resource warehouse; limit 2
+    resource tape; limit 1
+    job archive; at 0 6 * * *; in UTC; takes 366d; shares ftp tape warehouse; paused
+    job sales; at 0 6 * * mon-fri; in UTC; takes 5m to 15m; shares warehouse ftp
+    job stock; at 10 6 * * mon-fri; in UTC; takes 5m; shares ftp warehouse
+    """
+  report = """
+    Checked 2 jobs from 2027-01-01 to 2027-12-31: no findings.
+
+    Job      Zone    Runs
+    archive  UTC   paused
+    sales    UTC      261
+    stock    UTC      261
+
+    Shared     Limit  Certain peak  Possible peak
+    warehouse      2             1              2
+    ftp         none             1              2
+    """
+  with_tool(() => { expect check(plan) == CommandResult { stdout: "{report}\n" } })
+}
+
+test "a paused job holds no place, and its zone's clock changes don't count" with scenarios {
+  plan = """
+    year 2027
+    zone London; offset +00:00; change 2027-03-28 01:00 to +01:00; change 2027-10-31 02:00 to +00:00
+    resource db; limit 1
+    job audit; at 0 12 28 3 *; in UTC; takes 1h; shares db
+    job count; at 30 12 28 3 *; in UTC; takes 10m; shares db
+    job feed; at 0 * * * *; in London; takes 45m; shares db; paused
+    """
+  report = """
+    Checked 2 jobs from 2027-01-01 to 2027-12-31: 1 finding.
+
+    Job    Zone      Runs
+    audit  UTC          1
+    count  UTC          1
+    feed   London  paused
+
+    Shared  Limit  Certain peak  Possible peak
+    db          1             2              2
+
+    OVER THE LIMIT
+
+    count starts with db over its limit of 1
+      certain: 1 time, first on Sun 2027-03-28 12:30 UTC
+        2 runs hold it then: audit, count.
+    """
+  with_tool(() => {
+    expect check(plan) == CommandResult { exit_code: 1, stdout: "{report}\n" }
+  })
+}
+
+test "a file whose jobs are all paused has no findings" with scenarios {
+  plan = """
+    year 2027
+    job backup; at 0 1 * * *; in UTC; takes 1h; paused; shares db
+    """
+  report = """
+    Checked 0 jobs from 2027-01-01 to 2027-12-31: no findings.
+
+    Job     Zone    Runs
+    backup  UTC   paused
+    """
+  with_tool(() => { expect check(plan) == CommandResult { stdout: "{report}\n" } })
+}
+
 // The ticket has no finding name a paused job, but NOTES.md's rule 4 outranks that.
 test "a job that comes after a paused one never has its data" with scenarios {
   with_tool(

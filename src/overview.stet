@@ -48,7 +48,9 @@ fn doubts(schedule: Plan, run_counts: SideTable<JobId, Int>) -> List<Text> {
     if job.is_paused { continue }
     if run_counts[id] == 0 { found.push("{job.name} never runs in this year") }
     for resource in job.resources {
-      if schedule.jobs.count(user => user.resources.any(each => each.name == resource.name)) == 1 {
+      user_count =
+        schedule.jobs.count(user => user.resources_needed().any(each => each.name == resource.name))
+      if user_count == 1 {
         found.push("{job.name} is the only job that uses {resource.name}")
       }
     }

@@ -132,9 +132,15 @@ pub spec fn Job.starts_at(self, zone: Zone, instant: Instant) -> Bool {
   }
 }
 
+// A paused job counts as neither using nor sharing the resources that it names.
+pub fn Job.resources_needed(self) -> [Resource] {
+  if @is_paused { [] } else { @resources }
+}
+
 // Returns this job's resources that the other job can't have at the same time.
 pub fn Job.resources_clashing_with(self, other: Job) -> List<Resource> {
-  @resources.filter(ours => other.resources.any(theirs => ours.clashes_with(theirs)))
+  @resources_needed()
+    .filter(ours => other.resources_needed().any(theirs => ours.clashes_with(theirs)))
 }
 
 fn Resource.clashes_with(self, other: Resource) -> Bool {
@@ -142,7 +148,7 @@ fn Resource.clashes_with(self, other: Resource) -> Bool {
 }
 
 pub fn Job.shares(self, name: Str) -> Bool {
-  @resources.any(resource => resource.access is :shares and resource.name == name)
+  @resources_needed().any(resource => resource.access is :shares and resource.name == name)
 }
 
 // Lists them in the order that `shares` lines first name them.
@@ -154,7 +160,7 @@ pub fn Plan.shared_resources(self) -> List<Text> {
 
   var names = List<Text>()
   for job in @jobs {
-    for resource in job.resources {
+    for resource in job.resources_needed() {
       if resource.access is :shares { names.push_unique(resource.name) }
     }
   }

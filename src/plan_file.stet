@@ -205,7 +205,14 @@ fn parse_limits(resources: [Section], jobs: [Job]) -> Map<Text, Limit> {
     name = names[0]
     if names.any(other => other != name) { fail heading.unlike("resource warehouse") }
     if limits.has(name) { fail heading.mistake("'resource {name}' is given twice") }
-    if not jobs.any(job => job.shares(name)) { fail heading.mistake("no job shares {name}") }
+
+    // A paused job's line counts here, so that the section can stay while it's paused.
+    if not jobs.any(
+      job => job.resources.any(each => each.access is :shares and each.name == name)
+    ) {
+      fail heading.mistake("no job shares {name}")
+    }
+
     line =
       section.optional("limit") else fail heading.mistake("resource {name} has no 'limit' line")
     limits[name] = parse_limit(line)

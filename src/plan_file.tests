@@ -90,6 +90,7 @@ test "a mistake in a resource's section is refused with its line" {
     ("resource disk; limit 2", 8, "no job shares disk"),
   )
   expect parse_after_job(section) fails Mistake { line_number, reason }
+  expect parse_after_job("paused; {section}") fails Mistake { line_number: line_number + 1, reason }
 }
 
 test "a limit is a whole number from 1 to 1000" {

@@ -10,7 +10,8 @@ import ./sharing { Holder, Overload, Peak, Tally }
 import ./truth
 
 pub spec fn shares(job: Job, resource: Str) -> Bool {
-  any each in job.resources { each.name == resource and each.access is :shares }
+  not job.is_paused
+    and any each in job.resources { each.name == resource and each.access is :shares }
 }
 
 // The job shares the resource, and has a run that starts at `start`, which is in its year.

@@ -26,10 +26,11 @@ pub spec fn starts_between(schedule: Plan, id: JobId, first: Int, last: Int) -> 
   any start: Instant { first <= start <= last and starts_at(schedule, id, start) }
 }
 
-// Both jobs name some resource, and they don't both only share it.
+// Neither job is paused, both name some resource, and they don't both only share it.
 pub spec fn clash_on_resource(schedule: Plan, a: JobId, b: JobId) -> Bool {
   schedule.jobs.get(Int(a)) is some(job)
     and schedule.jobs.get(Int(b)) is some(other)
+    and not (job.is_paused or other.is_paused)
     and any ours in job.resources {
       any theirs in other.resources {
         ours.name == theirs.name and not (ours.access is :shares and theirs.access is :shares)
