@@ -285,7 +285,9 @@ fn Pair.tally(self, occurrences: [Occurrence], certainty: Certainty) -> Tally? {
   first = try occurrences.first_where(found => found.certainty == certainty)
   starts = occurrences.filter(found => found.certainty == certainty).map(found => found.start)
   zone = @schedule.zone_of(@job)
-  other_zone = @schedule.zone_of(@other)
+
+  // A paused input is missing whatever its clock does, so its zone explains nothing.
+  other_zone = @schedule.zone_of(if @schedule.jobs[@other].is_paused { @job } else { @other })
   Tally {
     count: starts.size,
     first,

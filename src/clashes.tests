@@ -109,3 +109,13 @@ test "the hour that's lost in spring can use up a margin" {
   jobs = "job a; at 30 0 * * *; in London; takes 1h to 2h; job b; at 30 2 * * *; in London; takes 1m; after a within 6h"
   expect early_start_counts(jobs) == [("b a", :input_unfinished, 0, 1)]
 }
+
+// b runs on the day when New York's clocks go forward, or while it's 4h behind UTC.
+test "a paused input's zone brings about no pattern" {
+  b = "job b; at 0 12 {each("14 3", "14 7")} *; in UTC; takes 1m; after a within 1h;"
+  a = "job a; at @yearly; in New_York; takes 1m;"
+  is_paused = each(false, true)
+  schedule = plan_with(b + a + if is_paused { "paused" } else { "" })
+  [clash] = find_early_starts(schedule, timetable.expand_all(schedule)) else panic("one cause")
+  expect clash.certain?.patterns.size == if is_paused { 0 } else { 1 }
+}
