@@ -208,7 +208,8 @@ fn offset_text(minutes: Int) -> Text {
   "{if minutes < 0 { "-" } else { "+" }}{(minutes.abs() / 60).zero_pad(2)}:{(minutes.abs() % 60).zero_pad(2)}"
 }
 
-fn file_text(zones: [Watched], jobs: [ModelJob], limits: [ModelLimit?]) -> Text {
+// `paused` says which of the jobs are.
+fn file_text(zones: [Watched], jobs: [ModelJob], limits: [ModelLimit?], paused: [Bool]) -> Text {
   var text = "year 2027\n"
   for resource, limit in limits {
     if limit is some(most) and jobs.any(job => job.needs[resource] is some(:shares)) {
@@ -232,6 +233,7 @@ fn file_text(zones: [Watched], jobs: [ModelJob], limits: [ModelLimit?]) -> Text 
       if need is some(how) { text.add("{how.name} r{resource}\n") }
     }
 
+    if paused[index] { text.add("paused\n") }
     if job.is_late_if_skipped { text.add("if-skipped late\n") }
     if job.is_once_if_repeated { text.add("if-repeated once\n") }
     for line, within in job.after_within {
@@ -391,12 +393,20 @@ fn watch_places(
 // Returns the tallies, each job's number of runs and the peaks.
 fn model(
   zones: [Watched],
-  jobs: [ModelJob],
+  written: [ModelJob],
   limits: [ModelLimit?],
+  paused: [Bool],
   period_start: Int,
 ) -> (Tallies, List<Int>, Peaks) {
-  var tallies = Tallies(), runs = List<List<Run>>()
-  for index, job in jobs {
+  var tallies = Tallies(), runs = List<List<Run>>(), jobs = copy written
+  for index, job in written {
+    // A paused job is never due, and neither uses nor shares anything.
+    if paused[index] {
+      runs.push([])
+      jobs[index].needs = [none, none]
+      continue
+    }
+
     runs.push(watch_job(edit tallies, index, job, zones[job.zone()], period_start))
     note_missing_days(edit tallies, index, job, period_start)
   }
@@ -479,17 +489,38 @@ fn tallies_of(found: Findings) -> Tallies {
   tallies
 }
 
+fn expect_agreement(
+  season: Season,
+  zones: [ModelZone],
+  jobs: [ModelJob],
+  limits: [ModelLimit?],
+  paused: [Bool],
+) {
+  watched = zones.map(zone => zone.watch(season.start()))
+  var schedule = plan_file.parse(file_text(watched, jobs, limits, paused))
+  schedule.period = Period { first: date(season.first_day), last: date_at(season.start() + 1440) }
+  found = find(schedule)
+  peaks = Map.of(found.peaks, peak => (peak.resource, (peak.certain, peak.possible)))
+  expect (tallies_of(found), found.run_counts.items, peaks)
+    == model(watched, jobs, limits, paused, season.start())
+}
+
 test "agrees with a minute-by-minute model" (
   season: Season,
   zones: [ModelZone; 2],
   jobs: [ModelJob; 3],
   limits: [ModelLimit?; 2],
 ) {
-  watched = zones.map(zone => zone.watch(season.start()))
-  var schedule = plan_file.parse(file_text(watched, jobs, limits))
-  schedule.period = Period { first: date(season.first_day), last: date_at(season.start() + 1440) }
-  found = find(schedule)
-  peaks = Map.of(found.peaks, peak => (peak.resource, (peak.certain, peak.possible)))
-  expect (tallies_of(found), found.run_counts.items, peaks)
-    == model(watched, jobs, limits, season.start())
+  expect_agreement(season, zones, jobs, limits, [false; 3])
+}
+
+// This is a test of its own, so that the one above always has three jobs that run.
+test "agrees with the model when any of the jobs are paused" (
+  season: Season,
+  zones: [ModelZone; 2],
+  jobs: [ModelJob; 3],
+  limits: [ModelLimit?; 2],
+  paused: [Bool; 3],
+) {
+  expect_agreement(season, zones, jobs, limits, paused)
 }

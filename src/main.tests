@@ -840,6 +840,36 @@ test "a file whose jobs are all paused has no findings" with scenarios {
   with_tool(() => { expect check(plan) == CommandResult { stdout: "{report}\n" } })
 }
 
+// Leaves out the padding, since a row can change the widths of its table's columns.
+fn words_by_line(report: Str) -> List<Text> {
+  report.lines().map(line => line.words().list().join(" "))
+}
+
+test "pausing a job gives the report that deleting it would, apart from its row" with scenarios {
+  others: [Str; 3] = [
+    "job audit; at 0 12 14 3 *; in UTC; takes 1h; shares db ftp; uses tape;",
+    "job count; at 30 12 14 3 *; in UTC; takes 10m; shares db; after audit within 1h;",
+    "job bills; at 30 1,12 * * *; in London; takes 5m; uses ftp;",
+  ]
+  resources = each("shares link ftp db tape", "uses db tape disk", "uses ftp; shares tape db")
+  paused = "job old; at */30 * 14,31 * *; in New_York; takes 1h to 366d; {resources};"
+    + "after bills within 1m; paused;"
+  position = each(0..=3)
+  with_tool(() => {
+    with_paused = run_command(
+      "-",
+      input: schedule_with(
+        "resource db; limit 1;" + others[..position].join("") + paused + others[position..].join("")
+      ),
+    )
+    without = run_command("-", input: schedule_with("resource db; limit 1;" + others.join("")))
+    var lines = words_by_line(with_paused.stdout)
+    expect lines.remove(3 + position) == "old New_York paused"
+    expect lines == words_by_line(without.stdout)
+    expect with_paused.exit_code == 1 and without.exit_code == 1
+  })
+}
+
 // The ticket has no finding name a paused job, but NOTES.md's rule 4 outranks that.
 test "a job that comes after a paused one never has its data" with scenarios {
   with_tool(
