@@ -1,6 +1,9 @@
 // Everything that checking a plan finds.
+part proofs/findings
+
 import ./clashes { Clash }
 import ./clock { Instant, WallTime }
+import ./compare { Certainty }
 import ./irregular { Irregularity }
 import ./plan { Dependency, JobId, Plan, Resource }
 import ./sharing { Overload, Peak }
@@ -166,4 +169,68 @@ pub proof fn a_clean_plan_keeps_its_limits(
   prove if schedule.limits.get(resource) is some(limit) and runs.size > limit {
     sharing_truth.verdict(schedule, last.job, resource, last.start) is not none
   }
+}
+
+// The fifth is to blame a job that's paused. It overlaps nothing, holds no place and has no finding
+// of its own.
+pub proof fn a_paused_job_is_in_nobodys_way(schedule: Plan, id: JobId) {
+  require Int(id) < schedule.jobs.size, schedule.jobs[id].is_paused
+  claim every resource: Text, now: Instant, certainty: Certainty {
+    sharing_truth.places_of(schedule, schedule.jobs[id], resource, now, certainty) == 0
+  }
+
+  claim if find(schedule) returns found {
+    found.overlaps.all(clash => clash.job != id and clash.other != id)
+      and found.irregularities.all(each => each.job != id)
+      and found.early_starts.all(
+        clash => clash.job != id and (clash.other != id or clash.cause is :input_missing(_))
+      )
+      and found.overloads.all(
+        each => each.job != id
+          and not is_holder(id, each.certain)
+          and not is_holder(id, each.possible)
+      )
+  }
+
+  if find(schedule) returns found {
+    prove every clash in found.overlaps { clash.job != id and clash.other != id } by {
+      a_clash_is_of_real_runs(schedule, clash, id)
+    }
+
+    prove every clash in found.early_starts {
+      clash.job != id and (clash.other != id or clash.cause is :input_missing(_))
+    } by {
+      a_clash_is_of_real_runs(schedule, clash, id)
+    }
+
+    prove every each in found.overloads {
+      each.job != id and not is_holder(id, each.certain) and not is_holder(id, each.possible)
+    } by {
+      a_tally_is_of_sharers(schedule, each.job, each.resource, :certain, each.certain, id)
+      a_tally_is_of_sharers(schedule, each.job, each.resource, :possible, each.possible, id)
+    }
+  }
+}
+
+spec fn is_holder(id: JobId, tally: sharing.Tally?) -> Bool {
+  tally is some(held) and held.holders.any(holder => holder.job == id)
+}
+
+// The sixth is to let a pause hide that another job has lost its data.
+pub proof fn a_paused_input_is_missed(
+  schedule: Plan,
+  job: JobId,
+  start: Instant,
+  line: Dependency,
+) {
+  require Int(job) < schedule.jobs.size, schedule.jobs[job].after.has(line)
+  require truth.starts_at(schedule, job, start), truth.is_in_year(schedule, job, start)
+  require schedule.jobs[line.input].is_paused
+
+  spec missing = Subject { job, other: line.input, cause: :input_missing(line.within) }
+  claim if find(schedule) returns found {
+    found.early_starts.any(clash => truth.subject_of(clash) == missing)
+  }
+
+  prove truth.verdict(schedule, missing, start) is some(:certain)
 }

@@ -1,0 +1,35 @@
+// The lemmas that say which jobs a true finding can name.
+part of findings
+
+// A clash has a first run, and names a real run of the other job unless that's missing.
+proof fn a_clash_is_of_real_runs(schedule: Plan, clash: Clash, paused: JobId) {
+  require truth.is_exact(schedule, clash)
+  require Int(paused) < schedule.jobs.size, schedule.jobs[paused].is_paused
+  claim clash.job != paused and (clash.other != paused or clash.cause is :input_missing(_))
+
+  spec subject = truth.subject_of(clash)
+  if clash.certain is some(tally) {
+    prove truth.occurrences(schedule, subject, :certain).has(tally.first.start)
+    prove truth.starts_at(schedule, clash.job, tally.first.start)
+  } else if clash.possible is some(tally) {
+    prove truth.occurrences(schedule, subject, :possible).has(tally.first.start)
+    prove truth.starts_at(schedule, clash.job, tally.first.start)
+  }
+}
+
+proof fn a_tally_is_of_sharers(
+  schedule: Plan,
+  job: JobId,
+  resource: Str,
+  certainty: Certainty,
+  tally: sharing.Tally?,
+  paused: JobId,
+) {
+  require sharing_truth.is_tally_of(schedule, job, resource, certainty, tally)
+  require Int(paused) < schedule.jobs.size, schedule.jobs[paused].is_paused
+  claim tally is none or (job != paused and not is_holder(paused, tally))
+
+  if tally is some(held) {
+    prove sharing_truth.occurrences(schedule, job, resource, certainty).has(held.first)
+  }
+}
