@@ -7,12 +7,9 @@ proof fn a_clash_is_of_real_runs(schedule: Plan, clash: Clash, paused: JobId) {
   require Int(paused) < schedule.jobs.size, schedule.jobs[paused].is_paused
   claim clash.job != paused and (clash.other != paused or clash.cause is :input_missing(_))
 
-  spec subject = truth.subject_of(clash)
   if clash.certain is some(tally) {
-    prove truth.occurrences(schedule, subject, :certain).has(tally.first.start)
     prove truth.starts_at(schedule, clash.job, tally.first.start)
   } else if clash.possible is some(tally) {
-    prove truth.occurrences(schedule, subject, :possible).has(tally.first.start)
     prove truth.starts_at(schedule, clash.job, tally.first.start)
   }
 }
@@ -28,8 +25,4 @@ proof fn a_tally_is_of_sharers(
   require sharing_truth.is_tally_of(schedule, job, resource, certainty, tally)
   require Int(paused) < schedule.jobs.size, schedule.jobs[paused].is_paused
   claim tally is none or (job != paused and not is_holder(paused, tally))
-
-  if tally is some(held) {
-    prove sharing_truth.occurrences(schedule, job, resource, certainty).has(held.first)
-  }
 }
