@@ -59,9 +59,15 @@ out don't. A note isn't a finding, and doesn't affect the exit code.
 | `after JOB within AGE` | JOB's latest run has to have started at most AGE earlier, and to have finished. Write a line for each such job. |
 | `if-skipped drop` or `late` | Whether a run at a skipped time is lost (the default), or starts when the clocks jump. |
 | `if-repeated twice` or `once` | Whether a run at a repeated time starts both times (the default), or only the first. |
+| `paused` | The job is switched off, and is never due. |
 
 Any number of runs can share a resource that has no `resource` section. A job can't both use and share the
 same resource.
+
+A paused job keeps its row in the table of jobs, but isn't counted as checked. The others are checked as if it
+weren't there, so it neither uses nor shares its resources. Its other lines still have to be right, and a
+`resource` section that only it needs can stay. The one finding that names it is for a job that's still on
+and comes `after` it, since that job's data never comes.
 
 For a job that Vixie cron runs at a fixed time of day, write `if-skipped late` and `if-repeated once`.
 
@@ -97,7 +103,8 @@ durations and with the longest. It's 0 if none starts.
 The proofs begin with the zones, jobs and limits as they were read from the file, and end with the list of
 findings, before it's put into words. src/truth.stet says what an overlap or an early start is,
 src/sharing_truth.stet says how many places are held, and the claims on `findings.find` sum up the rest. For
-every plan, given the days and times of day that each cron expression matches, these are proved:
+every plan, given the days and times of day that each cron expression matches, these are proved. Throughout, a
+paused job is never due, misses no day, and neither uses nor shares anything.
 
 - **When a job starts.** It starts at just those UTC minutes when its zone's clock shows a due time. With
   `once` that's only the first showing, and with `late` a skipped run starts when the clocks jump over it.
@@ -105,8 +112,8 @@ every plan, given the days and times of day that each cron expression matches, t
   found, whatever the scheduler does with them. So are the days that a month lacks, by NOTES.md's rule
   for which of a range's days count, apart from numbered days in a month on whose last day the job is due.
 - **Lost days.** If a number or a range has a day that one of the job's months lacks, then that month has a
-  missing day, or the job is due on its last day, or the same range has the 1st. This doesn't cover a job
-  that has to match a weekday as well, in a month that ends on some other weekday.
+  missing day, or the job is due on its last day, or the same range has the 1st. This doesn't cover a paused
+  job, or one that has to match a weekday as well, in a month that ends on some other weekday.
 - **Overlaps.** For each job with itself, and each pair in which one uses a resource that the other uses or
   shares, no overlap that begins in the year is missed and none is found that the durations rule out. One is
   called certain exactly when it happens with the shortest durations.
@@ -123,6 +130,9 @@ every plan, given the days and times of day that each cron expression matches, t
   never counted as certain when it's only possible, or the reverse. The other job's run that's named
   beside an overlap or an unfinished input is a real one that can still be going, and is sure to be if the
   finding is certain. For a missing input, it's the next run within 24 hours.
+- **Paused jobs.** One is on neither side of any overlap, holds no place, and has no finding of its own. A
+  finding names it only as a missing input, and there's such a finding for each job that comes after it and
+  has a run in the year.
 - **No findings.** If there are none, no run in the year starts while another job can hold its resource
   (unless both share it), takes a shared resource over its limit, starts without its data, or is due at a
   skipped or repeated time.
@@ -147,7 +157,7 @@ The rest is only tested:
 A model that watches the clocks minute by minute also checks the way from a file's text to its findings. It
 has three generated jobs over two days, in mid-year, at month ends or at New Year. They use or share two
 resources, with or without limits. They have up to two `after` lines each and expressions that name days,
-months and weekdays, and their two zones have up to three changes each.
+months and weekdays, and their two zones have up to three changes each. A second test pauses any of them.
 
 These are checked at run time: that the plan only refers to zones and jobs that it has, that a job names
 each input once, that the period has at least two days, and arithmetic and indexes where they aren't proved
