@@ -100,57 +100,63 @@ durations and with the longest. It's 0 if none starts.
 
 ## What's proved and what's tested
 
-The proofs begin with the zones, jobs and limits as they were read from the file, and end with the list of
-findings, before it's put into words. src/truth.stet says what an overlap or an early start is,
-src/sharing_truth.stet says how many places are held, and the claims on `findings.find` sum up the rest. For
-every plan, given the days and times of day that each cron expression matches, these are proved. Throughout, a
-paused job is never due, misses no day, and neither uses nor shares anything.
+The proofs begin with the year, zones, jobs and limits as they were read from the file, and with the days and
+times that each cron expression matches. They end with the list of findings, before it's put into words.
+src/truth.stet says what an overlap or an early start is, src/sharing_truth.stet says how many places are held,
+and the claims on `findings.find` sum up the rest.
+
+These are proved for every schedule. In all of them, a paused job is never due, misses no day, and neither uses
+nor shares anything.
 
 - **When a job starts.** It starts at just those UTC minutes when its zone's clock shows a due time. With
   `once` that's only the first showing, and with `late` a skipped run starts when the clocks jump over it.
 - **Skipped and repeated runs.** Each job's due times in the year that its clock skips or repeats are
-  found, whatever the scheduler does with them. So are the days that a month lacks, by NOTES.md's rule
-  for which of a range's days count, apart from numbered days in a month on whose last day the job is due.
-- **Lost days.** If a number or a range has a day that one of the job's months lacks, then that month has a
-  missing day, or the job is due on its last day, or the same range has the 1st. This doesn't cover a paused
-  job, or one that has to match a weekday as well, in a month that ends on some other weekday.
+  found, whatever the scheduler does with them.
+- **Days that a month lacks.** A missing fifth weekday is found. So is a missing day such as the 31st, unless
+  the job is due on that month's last day. Only some of a range's days count, as NOTES.md says: for `25-31`
+  it's just the 25th, and for `*/10` just the 1st. So this doesn't prove that every lost run is found.
+- **Lost days.** If a month lacks any of a job's days, even one within a range, that month counts toward a
+  finding, unless the job is due on its last day or the range begins on the 1st. This isn't proved where a
+  date has to match both a day and a weekday.
 - **Overlaps.** For each job with itself, and each pair in which one uses a resource that the other uses or
   shares, no overlap that begins in the year is missed and none is found that the durations rule out. One is
   called certain exactly when it happens with the shortest durations.
 - **Early starts.** For every `after` line, a run in the year is found exactly when its input has no
-  recent run or can be unfinished, and it's called certain exactly when the shortest duration doesn't help.
+  recent run or can be unfinished. It's called certain exactly when that's so with the input's shortest duration.
 - **Limits.** A sharing run in the year is found exactly when the longest durations put it over the limit,
   and is called certain exactly when the shortest do. The jobs named beside a first occurrence are just
   those that hold places then, in the file's order, each with its true number of runs.
 - **Peaks.** Each shared resource is listed once, with its true peaks. Whatever the runs really take within
   their ranges, no more than the possible peak share it at once, if the last of them to start is in the year.
-- **The year's edges.** Those four hold against other runs in any year, however long they take and however
-  far apart the zones are.
+- **The year's edges.** Overlaps, early starts, limits and peaks take account of runs from outside the year,
+  however long they take and however far apart the zones are. But an overlap that begins after the year isn't
+  looked for, even if the run that's still going started in it.
 - **Counts.** Each cause is listed once, with its true count and its earliest occurrence, and a run is
   never counted as certain when it's only possible, or the reverse. The other job's run that's named
   beside an overlap or an unfinished input is a real one that can still be going, and is sure to be if the
   finding is certain. For a missing input, it's the next run within 24 hours.
-- **Paused jobs.** One is on neither side of any overlap, holds no place, and has no finding of its own. A
-  finding names it only as a missing input, and there's such a finding for each job that comes after it and
-  has a run in the year.
+- **Paused jobs.** A paused job overlaps with nothing, holds no place, and has no finding of its own. A
+  finding names it only as a missing input. Each job that comes `after` it and runs in the year gets that finding.
 - **No findings.** If there are none, no run in the year starts while another job can hold its resource
   (unless both share it), takes a shared resource over its limit, starts without its data, or is due at a
   skipped or repeated time.
-- **A zone's offsets.** The two that are compared for the note on a missing change are the zone's in the
-  first and last minutes of its own year. Comparing them for each zone, and writing the note, is only tested.
+- **A zone's offsets.** The note on a missing change goes by the zone's true offsets in the first and last
+  minutes of its own year. Comparing the two for each zone, and writing the note, is only tested.
 - **Last days.** The rules behind `L`, `LW` and a form such as `friL` pick the month's last such day, and
   no other. Reading those words, and combining them with the other fields, is only tested.
 
 The rest is only tested:
 
 - Reading the file, which includes refusing a mistake with its line, telling when two names are the same
-  resource and working out when each clock change comes. A test puts a slip in every word of every kind of
-  line, apart from the names that it defines.
+  resource, and working out when the year ends and when each clock change comes. A test puts a slip in every
+  word of every kind of line, apart from the names that it defines.
 - Which days and times the rest of a cron expression matches. Fixed and generated expressions are compared
   with another cron library over two years.
 - That a missing day is reported whenever a short month makes a job wait longer between runs than it does
   in July and August. This is tried for every range and step, and over 28 years for some late days along
-  with `L`, `LW` and weekdays. It isn't tried where a date has to match both a day and a weekday.
+  with `L`, `LW` and weekdays. It isn't tried for a job that runs in only some months, or where a date has to
+  match both a day and a weekday, and it can fail there: `0 9 25-31 * */7` has no run in September 2028, and
+  nothing is reported. REVIEWS.md has both cases.
 - The order of the findings and the peaks, each job's number of runs, the resources that "both use" lists,
   the notes, the "Only" lines, the report's text and the exit code.
 
@@ -159,9 +165,9 @@ has three generated jobs over two days, in mid-year, at month ends or at New Yea
 resources, with or without limits. They have up to two `after` lines each and expressions that name days,
 months and weekdays, and their two zones have up to three changes each. A second test pauses any of them.
 
-These are checked at run time: that the plan only refers to zones and jobs that it has, that a job names
-each input once, that the period has at least two days, and arithmetic and indexes where they aren't proved
-safe. The proofs say nothing of a run that fails such a check and panics.
+These are checked each time the command is used: that the schedule only refers to zones and jobs that it has,
+that a job names each input once, that the year has at least two days, and arithmetic and indexes where they
+aren't proved safe. If such a check fails, the command panics, and the proofs don't rule that out.
 
 Thirty-six jobs that all run every minute on one resource take about 6 seconds and 240 MB, and a
 thousand daily jobs about a second. If the thirty-six share the resource, they take about a second too.
