@@ -51,3 +51,48 @@ NOTES.md's line on which of a range's days can be missing allows this silence, s
 4. **Can a finding name a paused job?** This is NOTES.md's open question, and the program does as it says there.
    If the finding stays, it could say that the input is paused. Today it says "export doesn't start in the next
    24 hours either", which reads as if the job were only due later.
+
+## 2027-01-09, a second review, of commit 24ec094
+
+**No new bug was found.** The code hasn't changed since the review above, so its bug and questions still stand.
+
+### What was tried
+- 3,000 generated files with odd zones: offsets up to 23:59, jumps from a minute to over a day, and changes
+  close together or at the year's edges. The years included 0003, 9997 and one from 29 February. Each file got
+  the same report from the program as it was before pausing (bcbbe94), and from the release build. Shuffling
+  its sections changed no cause or count, and adding a paused job only added that job's row.
+- 30,000 damaged copies of those files, cut short or with bytes changed. None caused a panic, and none that was
+  refused printed any of a report.
+- Rule 9, for 6,000 lists of days, ranges, steps, `L` and `LW`, some with a weekday as the other way to match.
+  In 257 a job waited longer than it ever does in July and August, and each of those was reported.
+- Files reached by a link, a loop of links, a named pipe, `/dev/stdin` and a name that isn't UTF-8. A full disk,
+  wide names in the table, other crons' syntax, and everyday words and punctuation on a `uses` or `shares` line.
+- The ticket's "as fast", against bcbbe94. Repeated runs showed no difference beyond the machine's noise. A
+  paused job that `takes 366d` does about double the time and memory of 60 jobs that run every minute, to 3
+  seconds and 555 MB.
+- Large files of other shapes. 5,000 daily jobs, and 2,000 with 20 `after` lines each, took about a second or
+  less. 300 daily jobs and 20 every minute on one resource took 18 seconds. The worst, at 33 seconds and 413 MB,
+  was 36 jobs every minute that take up to `366d`, each coming `after` all those before it.
+
+### For the owner to decide
+1. **Should a limit that's written on a `shares` line be refused?** Two jobs at `0 9 * * *` that each say
+   `shares db limit 1` get no findings, no note and exit code 0, though they're over that limit every day. The
+   line is read as the three resources `db`, `limit` and `1`, and the only trace is their rows in the table of
+   peaks, each with the limit "none". Other keywords become names too, so `uses db paused` pauses nothing,
+   though that gets a note if only one job says it.
+2. **Should a missing day count if no run was lost, where a date has to match both a day and a weekday?** In
+   2027, `at 0 9 25,26,27,28,29,30,31 * */7` runs on the last Sunday of all twelve months. Yet it gets "certain:
+   4 times, first in April 2027", "That run never starts" and exit code 1. In 2028 it gets two findings with five
+   occurrences, both first in February, which has its run. Only September's is lost. This follows NOTES.md's
+   lines on missing days, but sits badly with rule 6. It bears on the bug above, too: treating `25-31` like this
+   list would swap that silence for these false alarms.
+3. **Should the note on a missing clock change catch a year that needs three?** With `year from 2027-03-28`,
+   London changes on 28 March 2027, 31 October 2027 and 26 March 2028. Leave out the last, and a job at
+   `30 1 26 3 *` gets no findings, no note and exit code 0, though its one run is skipped. The complete file is
+   the one that's told "a clock change may be missing". README.md calls the note a hint, but only warns of two
+   missing changes. Among 2027's dates, it takes a year from 27 or 28 March. A zone that lists no changes at
+   all gets no note either.
+4. **Should several `late` runs in one minute count as one?** NOTES.md says that they do. So in London, a job
+   at `0,30 1,2 * * *` with `if-skipped late`, which takes 20m and shares a resource whose limit is 1, has a peak
+   of 1 and no overlap. A scheduler that makes up each skipped run would start three at 02:00 on 28 March 2027.
+   The two skipped times are reported, but not that the runs are taken to merge, and README.md doesn't say so.
