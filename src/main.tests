@@ -168,6 +168,61 @@ test "the 28th isn't the last day of a leap year's February" with scenarios {
   })
 }
 
+// September 2028's last Sunday is the 24th.
+test "a last-Sunday job is told of the month that it loses, and no other" with scenarios {
+  plan = """
+    year 2028
+    job backup; at 0 9 25-31 * */7; in UTC; takes 1h
+    job listed; at 0 9 25,26,27,28,29,30,31 * */7; in UTC; takes 1h
+    job late-month; at 0 9 20-31 * */7; in UTC; takes 1h
+    job odd-mondays; at 0 9 */2 * mon; in UTC; takes 1h
+    """
+  report = """
+    Checked 4 jobs from 2028-01-01 to 2028-12-31: 2 findings.
+
+    Job          Zone  Runs
+    backup       UTC     11
+    listed       UTC     11
+    late-month   UTC     20
+    odd-mondays  UTC     27
+
+    SKIPPED AND REPEATED RUNS
+
+    backup is due on day 31, which some months lack
+      certain: 1 time, first in September 2028
+        That run never starts.
+
+    listed is due on day 31, which some months lack
+      certain: 1 time, first in September 2028
+        That run never starts.
+    """
+  with_tool(() => {
+    expect check(plan) == CommandResult { exit_code: 1, stdout: "{report}\n" }
+  })
+}
+
+test "jobs that go by weekdays and lose no run have no findings" with scenarios {
+  plan = """
+    year 2027
+    job listed; at 0 9 25,26,27,28,29,30,31 * */7; in UTC; takes 1h; uses db #main
+    job second; at 0 9 * * fri#2 # 2nd Friday; in UTC; takes 1h; uses db rate-limit
+    job weekly; at 0 12 * * fri # 2; in UTC; takes 1h; uses rate-limit #2
+    job summer; at 0 9 * aug,sep fri; in UTC; takes 1h
+    job first-friday; at 0 9 * sep fri#1; in UTC; takes 1h
+    """
+  report = """
+    Checked 5 jobs from 2027-01-01 to 2027-12-31: no findings.
+
+    Job           Zone  Runs
+    listed        UTC     12
+    second        UTC     12
+    weekly        UTC     53
+    summer        UTC      8
+    first-friday  UTC      1
+    """
+  with_tool(() => { expect check(plan) == CommandResult { stdout: "{report}\n" } })
+}
+
 test "reports each kind of overlap" with scenarios {
   with_tool(
     () => expect_findings(
