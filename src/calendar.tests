@@ -199,6 +199,110 @@ test "a short month never delays runs unreported when L, LW or a weekday can mak
   }
 }
 
+// These years have a month of each length that begins on each weekday.
+fn short_months() -> List<time.YearMonth> {
+  date("2027-01-01")
+    .year_month()
+    .through(date("2054-12-01").year_month())
+    .filter(month => month.last_day().day < 31)
+}
+
+// Counts on past the month's end, so that 31 September is 1 October.
+fn counted_date(month: time.YearMonth, number: Int) -> time.Date {
+  month.first_day().plus_days(number - 1) else panic("it's far from the year 9999")
+}
+
+fn Calendar.is_due_from(self, month: time.YearMonth, first: Int, last: Int) -> Bool {
+  not @due_times(counted_date(month, first), counted_date(month, last)).is_empty()
+}
+
+// The harm to avoid, on both sides: a job that runs in every long month has no run in the 31 days
+// from a short month's 1st and isn't told, or it's told that it lost the run that it had.
+fn expect_just_lost_months_are_reported(days: Str, weekdays: Str) {
+  due = Calendar.parse("0 0 {days} * {weekdays}")
+  for month in short_months() {
+    expect due.missing_days(month).size == if due.is_due_from(month, 1, 31) { 0 } else { 1 }
+  }
+}
+
+test "a monthly job is told of just the months that it loses, however its week is written" {
+  first = each(21..=25)
+  last = first + 6
+  week = each(
+    "{first}-{last}",
+    List.filled_by(7, index => "{last - index}").join(","),
+    "{first}-27,27-{last}",
+    "{first}-{last}/2,{first + 1}-{last}/2",
+  )
+  expect_just_lost_months_are_reported(week, "*/7")
+  for weekday in 0..=7 {
+    expect_just_lost_months_are_reported("*/31,{week}", "{weekday}")
+  }
+}
+
+// A form with # or L, to go after a list of weekdays.
+table Place | text: Str {
+  nowhere   | ""
+  first     | ",fri#1"
+  fourth    | ",sat#4"
+  fifth     | ",sun#5"
+  last      | ",monL"
+}
+
+test "a day that has to match a weekday too is missing by the date that it would have been" (
+  day: (Item, Item?),
+  month: (Item, Item?)?,
+  weekday: (Item, Item?),
+  place: Place,
+  star: (Bool, u8),
+) {
+  var days = field_text(day.0, day.1, 1, 31, 31)
+  var weekdays = field_text(weekday.0, weekday.1, 0, 7, 7)
+  if star.0 { days = "*/{31 - star.1 % 31},{days}" } else { weekdays = "*/7,{weekdays}" }
+  months = month.map(items => field_text(items.0, items.1, 1, 12, 12)) else "*"
+  due = Calendar.parse("0 0 {days} {months} {weekdays}{place.text}")
+
+  // Each field by itself, which the tests above compare with the library.
+  by_day = Calendar.parse("0 0 {days} * *")
+  by_month = Calendar.parse("0 0 * {months} *")
+  by_weekday = Calendar.parse("0 0 * * {weekdays}")
+  january = date("2027-01-01").year_month()
+  if every number in 1..=7 { by_weekday.is_due_from(january, number, number) } { return }
+
+  for short in short_months() {
+    expected = [29, 30, 31].filter(
+      number => number > short.last_day().day
+        and by_month.is_due_from(short, 1, 1)
+        and by_day.is_due_from(january, number, number)
+        and by_weekday.is_due_from(short, number, number)
+        and not due.is_due_from(short, number - 7, number)
+    )
+    expect missing_numbers(due, short) == expected
+  }
+}
+
+fn missing_numbers(due: Calendar, month: time.YearMonth) -> List<Int> {
+  due.missing_days(month)
+    .filter_map(day => if day is :numbered(number) { number } else { none })
+    .sorted()
+}
+
+test "weekdays that leave no day out are judged as * is, however they're written" {
+  weekdays = each(
+    "*/1",
+    "*,friL",
+    "*/2,mon,wed,fri",
+    "*/7,mon-fri,sat#1,sat#2,sat#3,sat#4,satL",
+    "*/7,mon-fri,sat#1,sat#2,sat#3,sat#4,sat#5",
+  )
+  days = each("31", "27,31", "25-31", "29-31")
+  due = Calendar.parse("0 0 {days} * {weekdays}")
+  daily = Calendar.parse("0 0 {days} * *")
+  for month in short_months() {
+    expect missing_numbers(due, month) == missing_numbers(daily, month)
+  }
+}
+
 test "a mistake is refused with its reason" {
   (expression, reason) = each(
     ("0 0 * *", "expected five fields: minute, hour, day, month and weekday"),

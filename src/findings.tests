@@ -81,9 +81,11 @@ table Days          | fields: Str {
   first_monday      | "* * mon#1"
   first_or_sunday   | "1 * sun"
   odd_weekends      | "*/2 * 6,7"
+  late_wednesday    | "*/31,25-31 * wed"
 }
 
 const monday = 1
+const wednesday = 3
 const friday = 5
 const sunday = 7
 
@@ -106,6 +108,7 @@ fn Days.includes(self, day: time.Date) -> Bool {
     :first_monday => month.first_where(each => each.weekday() == monday) == day
     :first_or_sunday => day.day == 1 or day.weekday() == sunday
     :odd_weekends => day.day % 2 == 1 and day.weekday() > friday
+    :late_wednesday => (day.day == 1 or day.day >= 25) and day.weekday() == wednesday
   }
 }
 
@@ -116,16 +119,34 @@ fn Days.missing_from(self, month: [time.Date]) -> List<Text> {
     return ["fifth {friday}"]
   }
 
+  if self is :end_at_weekend | :odd_weekends | :late_wednesday {
+    return [29, 30, 31].filter(number => @loses(month, number)).map(number => "day {number}")
+  }
+
   if @includes(month[month.size - 1]) { return [] }
   named: List<Int> = match self {
     :thirty_first | :every_third | :payday | :end_or_friday => [31]
-    :end_at_weekend => [30, 31]
     :late_in_month => [29, 30]
     :spring_month_ends if 3 <= month[0].month <= 5 => [31]
     else => []
   }
 
   named.filter(number => number > month.size).map(number => "day {number}")
+}
+
+// These have to match a weekday too, so they go by the date that a lacking day would have been.
+fn Days.loses(self, month: [time.Date], number: Int) -> Bool {
+  would_be = month[0].day_number() + number - 1
+  weekday = time.Date.from_day_number(would_be).weekday()
+  is_named = match self {
+    :end_at_weekend => number >= 30 and weekday > friday
+    :odd_weekends => number % 2 == 1 and weekday > friday
+    else => weekday == wednesday
+  }
+
+  number > month.size
+    and is_named
+    and not any day in would_be - 7..=would_be { @includes(time.Date.from_day_number(day)) }
 }
 
 fn dates_in_month(day: time.Date) -> List<time.Date> {
