@@ -5,6 +5,11 @@
   that no finding names a paused job, but that would pass a job whose data never comes, against rule 4. So
   each of its runs is reported as starting with no run of the paused job, and that finding names it. To
   see the estate without it, pause that job too, or take out its `after` line.
+- Should rule 9 outrank "due in the seven days before"? A job whose dates have to match a weekday too is told
+  nothing if it ran in the week before a lacking day, as the ticket on lost runs says. Yet a few that run several
+  times a month then wait a little longer than usual: `0 9 25-31/2 * */3` waits 34 days from 25 April 2027,
+  and never more than 31 across long months. Such a job has no one usual wait, so the run in that week is taken
+  to make up for the lost one.
 
 ## Rules that must always hold
 1. A run that's due at a local time which a clock change skips or repeats is always reported.
@@ -40,9 +45,13 @@
 - A run whose input is both too old and unfinished is reported as too old.
 - The year is read on each job's own calendar. A start that two jobs share counts if it's in the year of
   either. Runs from before the year count as something to overlap or to take data from.
-- A day is missing from a month only if it's written alone, begins a range, or is one that a step lands on
-  in a range that begins after the 1st. So `30`, `30-31` and `15-30/15` are reported for February, and
-  `28-31` and `*/2` aren't. `LW` knows nothing of public holidays.
+- Where a date has to match both the day and the weekday, and the weekday leaves some days out, a day that the
+  month lacks goes by the date that it would have been: 31 September is 1 October. It's missing if it's any of
+  the job's numbered days, that date is on one of its weekdays (not counting forms with `#` or `L`), and the job
+  is due neither on that date nor in the seven days before.
+- For any other job, a day is missing from a month only if it's written alone, begins a range, or is one that a
+  step lands on in a range that begins after the 1st. So `30`, `30-31` and `15-30/15` are reported for February,
+  and `28-31` and `*/2` aren't. `LW` knows nothing of public holidays.
 - A numbered day isn't missing from a month if the job is due on that month's last day, by any part of its
   expression, the weekday included. So `31,L` is never reported, and `LW,31` only for a short month that
   ends on a weekend. A fifth weekday is missing either way.

@@ -15,7 +15,7 @@ pub type Calendar {
   claim every minute in @times { 0 <= minute < minutes_per_day }
 
 // Every `step`th value from `first` up to `last`.
-type Span { first: Int, last: Int, step: Int } where first >= 0 and step >= 1
+type Span { first: Int, last: Int, step: Int } where 0 <= first <= last and step >= 1
 
 type DayRule = among(Span) | last_day | last_working_day
 
@@ -277,14 +277,30 @@ spec fn month_has(month: time.YearMonth, day: MissingDay) -> Bool {
   }
 }
 
-spec fn DayRule.names(self, day: MissingDay) -> Bool {
-  self is :among(span)
-    and day is :numbered(number)
-    and (number == span.first or (span.first > 1 and span.step > 1 and span.has(number)))
-}
-
 spec fn WeekdayRule.names(self, day: MissingDay) -> Bool {
   self is :nth(named, 5) and day is :fifth(weekday) and named == weekday
+}
+
+// The forms with # or L don't count.
+fn Calendar.has_weekday(self, weekday: Weekday) -> Bool {
+  @weekdays.any(
+    rule => rule is :among(span) and (span.has(weekday) or weekday == 0 and span.has(7))
+  )
+}
+
+// Says whether a date has to match both the day and the weekday, and the weekday leaves some out.
+fn Calendar.is_narrowed_by_weekday(self) -> Bool {
+  claim if not result and not @matches_either {
+    every date: time.Date { @weekdays.any(rule => rule.matches(date)) }
+  }
+
+  not @matches_either
+    and any weekday in 0..7 { not @has_weekday(weekday) and not @has_each_week(weekday) }
+}
+
+fn Calendar.has_each_week(self, weekday: Weekday) -> Bool {
+  every week in 1..=4 { @weekdays.has(:nth(weekday, week)) }
+    and (@weekdays.has(:nth(weekday, 5)) or @weekdays.has(:last(weekday)))
 }
 
 spec fn Calendar.is_due_at_end_of(self, month: time.YearMonth) -> Bool {
@@ -292,47 +308,92 @@ spec fn Calendar.is_due_at_end_of(self, month: time.YearMonth) -> Bool {
   @is_due_on(time.Date { year: month.year, month: month.month, day: length })
 }
 
-// The expression names both this month and this day, and the month has no such day. But being due
-// on the month's last day makes up for a numbered one.
+// Counts on past the month's end, so that 31 September is 1 October.
+spec fn epoch_day_in(month: time.YearMonth, number: Int) -> Int {
+  time.epoch_day(time.Date { year: month.year, month: month.month, day: 1 }) + number - 1
+}
+
+spec fn Calendar.is_due_within(self, month: time.YearMonth, first: Int, last: Int) -> Bool {
+  any date: time.Date {
+    epoch_day_in(month, first) <= time.epoch_day(date) <= epoch_day_in(month, last)
+      and @is_due_on(date)
+  }
+}
+
+spec fn Calendar.asks_for(self, number: Int) -> Bool {
+  @days.any(
+    rule => rule is :among(span)
+      and span.has(number)
+      and (number == span.first or @is_narrowed_by_weekday() or (span.first > 1 and span.step > 1))
+  )
+}
+
+// A run makes up for a day that the month lacks, or there would have been none on that day.
+spec fn Calendar.does_without(self, month: time.YearMonth, number: Int) -> Bool {
+  if @is_narrowed_by_weekday() {
+    weekday = (epoch_day_in(month, number) + 4).floor_mod(7)  // Day 0 was a Thursday.
+    not @has_weekday(weekday) or @is_due_within(month, number - 7, number)
+  } else {
+    @is_due_at_end_of(month)
+  }
+}
+
+// The expression names both this month and this day, and the month has no such day.
 pub spec fn Calendar.misses(self, month: time.YearMonth, day: MissingDay) -> Bool {
-  covers(@months, month.month)
-    and (@days.any(rule => rule.names(day)) or @weekdays.any(rule => rule.names(day)))
-    and not month_has(month, day)
-    and not (day is :numbered(_) and @is_due_at_end_of(month))
+  covers(@months, month.month) and not month_has(month, day) and match day {
+    :numbered(number) => @asks_for(number) and not @does_without(month, number)
+    :fifth(_) => @weekdays.any(rule => rule.names(day))
+  }
 }
 
 // 15-30/15 asks for each of its days, as 15,30 does. But 25-31 just means the rest of the month,
 // and */10 starts again on the 1st, which is no later than a missing day would have been. So those
-// only ask for their first.
-fn Span.days_asked_for(self) -> List<Int> {
-  claim every number: Int {
-    result.has(number) == DayRule.among(self).names(:numbered(number))
-  }
-
-  if @step == 1 or @first <= 1 { return [@first] }
-  var days: List<Int> = [@first]
-  for day in @first + 1..=@last {
-    if @has(day) { days.push(day) }
-  }
-
-  days
-}
-
+// only ask for their first, unless a weekday picks among them.
 fn Calendar.days_asked_for(self) -> List<Int> {
-  claim every number: Int {
-    result.has(number) == @days.any(rule => rule.names(:numbered(number)))
-  }
+  claim every number: Int { result.has(number) == @asks_for(number) }
 
+  is_narrowed = @is_narrowed_by_weekday()
   var numbers = List<Int>()
   for rule in @days {
-    if rule is :among(span) { numbers.append(span.days_asked_for()) }
+    :among(span) = rule else continue
+    asks_for_each = is_narrowed or (span.first > 1 and span.step > 1)
+    if asks_for_each { numbers.append(span.values()) } else { numbers.push(span.first) }
   }
 
   numbers
 }
 
-// Returns the days that the expression asks for in this month, and that the month doesn't have.
-// A job that's due on the month's last day has lost no numbered day.
+fn Span.values(self) -> List<Int> {
+  claim every value: Int { result.has(value) == @has(value) }
+
+  var values = List<Int>()
+  for value in @first..=@last {
+    if @has(value) { values.push(value) }
+  }
+
+  values
+}
+
+// Counts on past the month's end, so that 31 September is 1 October.
+fn date_in(month: time.YearMonth, number: Int) -> time.Date {
+  time.Date.from_day_number(month.first_day().day_number() + number - 1)
+}
+
+fn Calendar.is_due_in_week_up_to(self, date: time.Date) -> Bool {
+  time.Date.from_day_number(date.day_number() - 7).through(date).any(each => @is_due_on(each))
+}
+
+// Says whether the job loses a run because the month lacks this day of the expression's.
+fn Calendar.loses(self, month: time.YearMonth, number: Int) -> Bool {
+  claim result == not @does_without(month, number)
+
+  if not @is_narrowed_by_weekday() { return not @is_due_on(month.last_day()) }
+  would_be = date_in(month, number)
+  @has_weekday(would_be.weekday() % 7) and not @is_due_in_week_up_to(would_be)
+}
+
+// Returns the days that the expression asks for in this month, that the month doesn't have, and
+// that no other run makes up for.
 pub fn Calendar.missing_days(self, month: time.YearMonth) -> List<MissingDay> {
   claim every day: MissingDay { result.has(day) == @misses(month, day) }
   claim every j in 0..result.size {
@@ -342,22 +403,21 @@ pub fn Calendar.missing_days(self, month: time.YearMonth) -> List<MissingDay> {
   var missing = List<MissingDay>()
   if not covers(@months, month.month) { return missing }
   dates = month.first_day().through(month.last_day())
-  asked = if @is_due_on(month.last_day()) { List<Int>() } else { @days_asked_for() }
+  asked = @days_asked_for()
   for index, number in asked {
     invariant every day: MissingDay {
       missing.has(day)
-        == (day is :numbered(done) and asked[..index].has(done) and done > dates.size)
+        == (day is :numbered(done) and asked[..index].has(done) and @misses(month, day))
     }
 
-    if number > dates.size { missing.push_unique(:numbered(number)) }
+    if number > dates.size and @loses(month, number) { missing.push_unique(:numbered(number)) }
   }
 
   for index, rule in @weekdays {
     invariant every day: MissingDay {
       missing.has(day)
-        == (not month_has(month, day)
-          and ((@days.any(each => each.names(day)) and not @is_due_at_end_of(month))
-            or @weekdays[..index].any(done => done.names(day))))
+        == (@misses(month, day)
+          and (day is :numbered(_) or @weekdays[..index].any(done => done.names(day))))
     }
 
     if rule is :nth(weekday, 5) and not dates.any(date => rule.matches(date)) {
@@ -375,13 +435,13 @@ pub proof fn no_day_is_lost_unreported(due: Calendar, last: time.Date, span: Spa
   require last.day == time.month_length(last.year, last.month), covers(due.months, last.month)
   require due.days.has(:among(span)), span.has(lost), lost > last.day
   require span.first >= 1  // A Span can start at 0 for other fields, but day 0 is refused.
-  require due.matches_either or due.weekdays.any(rule => rule.matches(last))
+  require not due.is_narrowed_by_weekday()
   claim if due.missing_days(last.year_month()) returns missing {
     missing.size > 0 or due.is_due_on(last) or span.has(1)
   }
 
   if not due.is_due_on(last) and not span.has(1) {
     named = if span.step == 1 { span.first } else { lost }
-    prove DayRule.among(span).names(:numbered(named))
+    prove due.misses(last.year_month(), :numbered(named))
   }
 }
