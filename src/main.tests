@@ -201,6 +201,20 @@ test "a last-Sunday job is told of the month that it loses, and no other" with s
   })
 }
 
+// In a long month, these are the last Sunday and the last Monday. In 2028, September's last Sunday
+// and April's last Monday are on the 24th.
+test "a monthly job's lost run is reported even if L would have given it" with scenarios {
+  (fields, first) = each(("25-30,L * */7", "September"), ("*/31,25-31 * monL", "April"))
+  with_tool(() => {
+    outcome = check("year 2028; job backup; at 0 9 {fields}; in UTC; takes 1h")
+    expect outcome.exit_code == 1
+    expect outcome.stdout.ends_with(
+      "backup is due on day 31, which some months lack\n  certain: 1 time, first in {first} 2028\n"
+        + "    That run never starts.\n"
+    )
+  })
+}
+
 test "jobs that go by weekdays and lose no run have no findings" with scenarios {
   plan = """
     year 2027
