@@ -203,14 +203,14 @@ proof fn days_later(date: time.Date, days: Size) {
 }
 
 fn Calendar.is_due_on(self, date: time.Date) -> Bool {
+  covers(@months, date.month) and @picks(date)
+}
+
+// Goes by the day and the weekday, whatever the month.
+fn Calendar.picks(self, date: time.Date) -> Bool {
   day_matches = @days.any(rule => rule.matches(date))
   weekday_matches = @weekdays.any(rule => rule.matches(date))
-  covers(@months, date.month)
-    and if @matches_either {
-      day_matches or weekday_matches
-    } else {
-      day_matches and weekday_matches
-    }
+  if @matches_either { day_matches or weekday_matches } else { day_matches and weekday_matches }
 }
 
 pub spec fn Calendar.is_due_at(self, wall_time: WallTime) -> Bool {
@@ -443,5 +443,20 @@ pub proof fn no_day_is_lost_unreported(due: Calendar, last: time.Date, span: Spa
   if not due.is_due_on(last) and not span.has(1) {
     named = if span.step == 1 { span.first } else { lost }
     prove due.misses(last.year_month(), :numbered(named))
+  }
+}
+
+// The harm to avoid, however the days and weekdays are written: a job would run in any month of 31
+// days, but has no run in the 31 days from this month's 1st, and nothing is reported.
+pub proof fn no_monthly_run_is_lost_unreported(due: Calendar, month: time.YearMonth) {
+  require covers(due.months, month.month)
+  require every long: time.YearMonth {
+    if time.month_length(long.year, long.month) == 31 {
+      any date: time.Date { date.year_month() == long and due.picks(date) }
+    }
+  }
+
+  claim if due.missing_days(month) returns missing {
+    missing.size > 0 or due.is_due_within(month, 1, 31)
   }
 }

@@ -233,11 +233,18 @@ test "a monthly job is told of just the months that it loses, however its week i
     List.filled_by(7, index => "{last - index}").join(","),
     "{first}-27,27-{last}",
     "{first}-{last}/2,{first + 1}-{last}/2",
+    "{first}-{last - 1},{if last == 31 { "L" } else { "{last}" }}",
   )
   expect_just_lost_months_are_reported(week, "*/7")
   for weekday in 0..=7 {
     expect_just_lost_months_are_reported("*/31,{week}", "{weekday}")
   }
+}
+
+test "a monthly job is told of just the months that it loses, if its weekday has an L" {
+  weekday = each(0..=7)
+  days = each("*", "*/31,22-31", "*/31,23-31", "*/31,25-31", "*/31,25-30,L")
+  expect_just_lost_months_are_reported(days, "{weekday}L")
 }
 
 // A form with # or L, to go after a list of weekdays.
