@@ -5,6 +5,8 @@
   that no finding names a paused job, but that would pass a job whose data never comes, against rule 4. So
   each of its runs is reported as starting with no run of the paused job, and that finding names it. To
   see the estate without it, pause that job too, or take out its `after` line.
+- Should a monthly job be reported if only an `L` would have given its lost run, as in `0 9 25-30,L * */7`? The
+  ticket on lost runs has three conditions that leave `L` out, but rules 9 and 13 say yes. So it's reported.
 - Should rule 9 outrank "due in the seven days before"? A job whose dates have to match a weekday too is told
   nothing if it ran in the week before a lacking day, as the ticket on lost runs says. Yet a few that run several
   times a month then wait a little longer than usual: `0 9 25-31/2 * */3` waits 34 days from 25 April 2027,
@@ -25,6 +27,7 @@
     durations put it over.
 11. Sharing never hides an overlap with a job that `uses` the resource.
 12. A paused job never overlaps with anything, and never holds a place in a shared resource.
+13. A monthly job that loses its run to a short month is reported, however its days are written.
 
 ## Other rules
 - A job may start in the minute when another ends. A run that takes 30m from 01:00 is over at 01:30.
@@ -55,6 +58,9 @@
 - A numbered day isn't missing from a month if the job is due on that month's last day, by any part of its
   expression, the weekday included. So `31,L` is never reported, and `LW,31` only for a short month that
   ends on a weekend. A fifth weekday is missing either way.
+- If those rules find nothing, but a job that runs in any month of 31 days has no run in the 31 days from a short
+  month's 1st, the first day on which it would have run is missing. So `25-30,L * */7` misses day 31 when
+  `25-31 * */7` does.
 - A missing day counts once for each of the job's times of day, in each month that it's missing from. A
   month is in the year if its last day is.
 - A step can be up to 60 for the minute, 24 for the hour, 31 for the day, 12 for the month and 7 for the

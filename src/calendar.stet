@@ -338,12 +338,21 @@ spec fn Calendar.does_without(self, month: time.YearMonth, number: Int) -> Bool 
   }
 }
 
-// The expression names both this month and this day, and the month has no such day.
-pub spec fn Calendar.misses(self, month: time.YearMonth, day: MissingDay) -> Bool {
-  covers(@months, month.month) and not month_has(month, day) and match day {
+// The expression names this day, and the month has no such day.
+spec fn Calendar.misses_named(self, month: time.YearMonth, day: MissingDay) -> Bool {
+  not month_has(month, day) and match day {
     :numbered(number) => @asks_for(number) and not @does_without(month, number)
     :fifth(_) => @weekdays.any(rule => rule.names(day))
   }
+}
+
+pub spec fn Calendar.misses(self, month: time.YearMonth, day: MissingDay) -> Bool {
+  covers(@months, month.month)
+    and if any named: MissingDay { @misses_named(month, named) } {
+      @misses_named(month, day)
+    } else {
+      day is :numbered(number) and @lost_monthly_run(month) == number
+    }
 }
 
 // 15-30/15 asks for each of its days, as 15,30 does. But 25-31 just means the rest of the month,
@@ -392,22 +401,34 @@ fn Calendar.loses(self, month: time.YearMonth, number: Int) -> Bool {
   @has_weekday(would_be.weekday() % 7) and not @is_due_in_week_up_to(would_be)
 }
 
-// Returns the days that the expression asks for in this month, that the month doesn't have, and
-// that no other run makes up for.
+// Returns the days on which the job loses a run because this month doesn't have them.
 pub fn Calendar.missing_days(self, month: time.YearMonth) -> List<MissingDay> {
   claim every day: MissingDay { result.has(day) == @misses(month, day) }
   claim every j in 0..result.size {
     every i in 0..j { result[i] != result[j] }
   }
 
+  if not covers(@months, month.month) { return [] }
+  named = @missing_named_days(month)
+  if named.is_empty() and @lost_monthly_run(month) is some(number) { return [:numbered(number)] }
+  named
+}
+
+// Returns the days that the expression asks for, that the month doesn't have, and that no other
+// run makes up for.
+fn Calendar.missing_named_days(self, month: time.YearMonth) -> List<MissingDay> {
+  claim every day: MissingDay { result.has(day) == @misses_named(month, day) }
+  claim every j in 0..result.size {
+    every i in 0..j { result[i] != result[j] }
+  }
+
   var missing = List<MissingDay>()
-  if not covers(@months, month.month) { return missing }
   dates = month.first_day().through(month.last_day())
   asked = @days_asked_for()
   for index, number in asked {
     invariant every day: MissingDay {
       missing.has(day)
-        == (day is :numbered(done) and asked[..index].has(done) and @misses(month, day))
+        == (day is :numbered(done) and asked[..index].has(done) and @misses_named(month, day))
     }
 
     if number > dates.size and @loses(month, number) { missing.push_unique(:numbered(number)) }
@@ -416,7 +437,7 @@ pub fn Calendar.missing_days(self, month: time.YearMonth) -> List<MissingDay> {
   for index, rule in @weekdays {
     invariant every day: MissingDay {
       missing.has(day)
-        == (@misses(month, day)
+        == (@misses_named(month, day)
           and (day is :numbered(_) or @weekdays[..index].any(done => done.names(day))))
     }
 
@@ -426,6 +447,50 @@ pub fn Calendar.missing_days(self, month: time.YearMonth) -> List<MissingDay> {
   }
 
   missing
+}
+
+// Months of 31 days that begin on each day of the week, from Monday to Sunday.
+const long_months: [time.YearMonth; 7] = [
+  time.YearMonth { year: 2027, month: 3 },
+  time.YearMonth { year: 2028, month: 8 },
+  time.YearMonth { year: 2027, month: 12 },
+  time.YearMonth { year: 2027, month: 7 },
+  time.YearMonth { year: 2027, month: 1 },
+  time.YearMonth { year: 2027, month: 5 },
+  time.YearMonth { year: 2027, month: 8 },
+]
+
+fn Calendar.first_pick(self, month: time.YearMonth) -> time.Date? {
+  claim (result is not none) == any date: time.Date { date.year_month() == month and @picks(date) }
+  claim if result is some(date) { date.year_month() == month and @picks(date) }
+
+  try month.first_day().through(month.last_day()).first_where(date => @picks(date))
+}
+
+// If the job runs in any long month, but not in the 31 days from this one's 1st, returns the day
+// on which it would have run. With L, that needn't be a day that it names: 25-30,L on a Sunday
+// loses the 31st.
+fn Calendar.lost_monthly_run(self, month: time.YearMonth) -> Int? {
+  claim (result is not none)
+    == (not @is_due_within(month, 1, 31) and long_months.all(long => @first_pick(long) is not none))
+  claim if result is some(number) and covers(@months, month.month) {
+    not month_has(month, :numbered(number))
+  }
+
+  first = month.first_day()
+  if first.through(date_in(month, 31)).any(date => @is_due_on(date)) { return none }
+  if long_months.any(long => @first_pick(long) is none) { return none }
+  run = try @first_pick(long_months[first.weekday() - 1])
+  proof picked_in_any_month_with_its_day(self, run, month)
+  run.day
+}
+
+proof fn picked_in_any_month_with_its_day(due: Calendar, run: time.Date, month: time.YearMonth) {
+  require time.month_length(run.year, run.month) == 31, due.picks(run)
+  require (epoch_day_in(month, run.day) - time.epoch_day(run)) % 7 == 0
+  claim if run.day <= time.month_length(month.year, month.month) {
+    due.picks(time.Date { year: month.year, month: month.month, day: run.day })
+  }
 }
 
 // The harm to avoid, however a range is written: it has a day that the month lacks, nothing is
@@ -442,7 +507,7 @@ pub proof fn no_day_is_lost_unreported(due: Calendar, last: time.Date, span: Spa
 
   if not due.is_due_on(last) and not span.has(1) {
     named = if span.step == 1 { span.first } else { lost }
-    prove due.misses(last.year_month(), :numbered(named))
+    prove due.misses_named(last.year_month(), :numbered(named))
   }
 }
 

@@ -276,6 +276,10 @@ test "a day that has to match a weekday too is missing by the date that it would
   january = date("2027-01-01").year_month()
   if every number in 1..=7 { by_weekday.is_due_from(january, number, number) } { return }
 
+  all_year = Calendar.parse("0 0 {days} * {weekdays}{place.text}")
+  is_monthly = january.through(date("2028-12-01").year_month())
+    .all(long => long.last_day().day < 31 or all_year.is_due_from(long, 1, 31))
+
   for short in short_months() {
     expected = [29, 30, 31].filter(
       number => number > short.last_day().day
@@ -284,7 +288,12 @@ test "a day that has to match a weekday too is missing by the date that it would
         and by_weekday.is_due_from(short, number, number)
         and not due.is_due_from(short, number - 7, number)
     )
-    expect missing_numbers(due, short) == expected
+    has_no_run = by_month.is_due_from(short, 1, 1) and not due.is_due_from(short, 1, 31)
+    if is_monthly and has_no_run and expected.is_empty() {
+      expect not due.missing_days(short).is_empty()
+    } else {
+      expect missing_numbers(due, short) == expected
+    }
   }
 }
 
