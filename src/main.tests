@@ -237,6 +237,58 @@ test "jobs that go by weekdays and lose no run have no findings" with scenarios 
   with_tool(() => { expect check(plan) == CommandResult { stdout: "{report}\n" } })
 }
 
+test "a step from the 1st loses its run if the next month isn't one of the job's" with scenarios {
+  with_tool(
+    () => expect_findings(
+      "job quarterly; at 0 9 {each("1,31", "1-31/30")} 3,6,9,12 *; in UTC; takes 1h",
+      """
+        quarterly is due on day 31, which some months lack
+          certain: 2 times, first in June 2027
+            That run never starts.
+        """,
+    )
+  )
+}
+
+test "a step from the 1st loses nothing before another of its months, and nor does 1-31"
+    with scenarios {
+  plan = """
+    year 2026
+    job backup; at 0 9,21 25-31 * */7; in UTC; takes 1h
+    job quarterly; at 0 9 1-31/30 3,6,9,12 *; in UTC; takes 1h
+    job first-half; at 0 9 */10 jan-jun *; in UTC; takes 1h
+    job all-year; at 0 9 */10 * *; in UTC; takes 1h
+    job june; at 0 9 1-31 jun *; in UTC; takes 1h
+    """
+  report = """
+    Checked 5 jobs from 2026-01-01 to 2026-12-31: 3 findings.
+
+    Job         Zone  Runs
+    backup      UTC     22
+    quarterly   UTC      6
+    first-half  UTC     21
+    all-year    UTC     43
+    june        UTC     30
+
+    SKIPPED AND REPEATED RUNS
+
+    backup is due on day 29, which some months lack
+      certain: 2 times, first in February 2026
+        That run never starts.
+
+    quarterly is due on day 31, which some months lack
+      certain: 2 times, first in June 2026
+        That run never starts.
+
+    first-half is due on day 31, which some months lack
+      certain: 1 time, first in June 2026
+        That run never starts.
+    """
+  with_tool(() => {
+    expect check(plan) == CommandResult { exit_code: 1, stdout: "{report}\n" }
+  })
+}
+
 test "reports each kind of overlap" with scenarios {
   with_tool(
     () => expect_findings(
