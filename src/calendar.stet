@@ -498,14 +498,16 @@ proof fn picked_in_any_month_with_its_day(due: Calendar, run: time.Date, month: 
 // be, and the next 1st is no later than the lost day would have been.
 pub proof fn no_day_is_lost_unreported(due: Calendar, last: time.Date, span: Span, lost: Int) {
   require last.day == time.month_length(last.year, last.month), covers(due.months, last.month)
-  require due.days.has(:among(span)), span.has(lost), lost > last.day
+  require due.days.has(:among(span)), span.has(lost), last.day < lost <= 31
   require span.first >= 1  // A Span can start at 0 for other fields, but day 0 is refused.
   require not due.is_narrowed_by_weekday()
+
+  spec next_first = time.Date { year: last.year, month: last.month + 1, day: 1 }
   claim if due.missing_days(last.year_month()) returns missing {
-    missing.size > 0 or due.is_due_on(last) or span.has(1)
+    missing.size > 0 or due.is_due_on(last) or due.is_due_on(next_first)
   }
 
-  if not due.is_due_on(last) and not span.has(1) {
+  if not due.is_due_on(last) and not due.is_due_on(next_first) {
     named = if span.step == 1 { span.first } else { lost }
     prove due.misses_named(last.year_month(), :numbered(named))
   }

@@ -303,6 +303,35 @@ fn missing_numbers(due: Calendar, month: time.YearMonth) -> List<Int> {
     .sorted()
 }
 
+test "a step misses the days that its list would, unless the job starts again on the next 1st" {
+  first = each(1, 2)
+  weekdays = each("*", "*/1", "fri")  // With a range of days, a date can match fri or them.
+  for step in 2..=30 {
+    listed = List.filled_by((31 - first) / step + 1, index => "{first + index * step}").join(",")
+    for month in short_months()[..10] {
+      for other in [month.month - 1, month.month + 1, month.month % 11 + 2] {
+        rest = "{month.month},{other} {weekdays}"
+        starts_again = first == 1 and other == month.month + 1
+        expected: List<MissingDay> = if starts_again {
+          []
+        } else {
+          Calendar.parse("0 0 {listed} {rest}").missing_days(month)
+        }
+
+        expect Calendar.parse("0 0 {first}-31/{step} {rest}").missing_days(month) == expected
+      }
+    }
+  }
+}
+
+test "* and 1-31 miss nothing, whatever the months and weekdays" {
+  days = each("*", "*/1", "1-31", "1/1")
+  weekdays = each("*", "*/7", "*/2", "mon", "mon-fri", "fri#1", "friL")
+  for month in short_months() {
+    expect Calendar.parse("0 0 {days} {month.month} {weekdays}").missing_days(month).is_empty()
+  }
+}
+
 test "weekdays that leave no day out are judged as * is, however they're written" {
   weekdays = each(
     "*/1",

@@ -70,6 +70,7 @@ table Days          | fields: Str {
   late_in_month     | "29,30-31 * *"
   every_third       | "25/3 * *"
   spring_month_ends | "31,L mar-may *"
+  every_tenth       | "*/10 feb-apr *"
   last_working      | "LW * *"
   payday            | "LW,31 * *"
   end_or_friday     | "31 * fri"
@@ -97,6 +98,7 @@ fn Days.includes(self, day: time.Date) -> Bool {
     :late_in_month => day.day >= 29
     :every_third => day.day is 25 | 28 | 31
     :spring_month_ends => 3 <= day.month <= 5 and month.last() == day
+    :every_tenth => 2 <= day.month <= 4 and day.day % 10 == 1
     :last_working => month.last_where(each => each.weekday() <= friday) == day
     :payday => day.day == 31 or Days.last_working.includes(day)
     :end_or_friday => day.day == 31 or day.weekday() == friday
@@ -128,6 +130,7 @@ fn Days.missing_from(self, month: [time.Date]) -> List<Text> {
     :thirty_first | :every_third | :payday | :end_or_friday => [31]
     :late_in_month => [29, 30]
     :spring_month_ends if 3 <= month[0].month <= 5 => [31]
+    :every_tenth if month[0].month == 4 => [31]  // 1 March makes up for February's.
     else => []
   }
 
