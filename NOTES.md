@@ -53,8 +53,9 @@
   the job's numbered days, that date is on one of its weekdays (not counting forms with `#` or `L`), and the job
   is due neither on that date nor in the seven days before.
 - For any other job, a day is missing from a month only if it's written alone, begins a range, or is one that a
-  step lands on in a range that begins after the 1st. So `30`, `30-31` and `15-30/15` are reported for February,
-  and `28-31` and `*/2` aren't. `LW` knows nothing of public holidays.
+  step of 2 or more lands on. A step from the 1st only counts if the next month isn't one of the job's. So `30`,
+  `30-31` and `15-30/15` are reported for February, `28-31` isn't, and `*/2` is only if the job doesn't run in
+  March. `LW` knows nothing of public holidays.
 - A numbered day isn't missing from a month if the job is due on that month's last day, by any part of its
   expression, the weekday included. So `31,L` is never reported, and `LW,31` only for a short month that
   ends on a weekend. A fifth weekday is missing either way.

@@ -320,11 +320,13 @@ spec fn Calendar.is_due_within(self, month: time.YearMonth, first: Int, last: In
   }
 }
 
-spec fn Calendar.asks_for(self, number: Int) -> Bool {
+spec fn Calendar.asks_for(self, month: time.YearMonth, number: Int) -> Bool {
   @days.any(
     rule => rule is :among(span)
       and span.has(number)
-      and (number == span.first or @is_narrowed_by_weekday() or (span.first > 1 and span.step > 1))
+      and (number == span.first
+        or @is_narrowed_by_weekday()
+        or (span.step > 1 and (span.first > 1 or not covers(@months, month.month % 12 + 1))))
   )
 }
 
@@ -341,7 +343,7 @@ spec fn Calendar.does_without(self, month: time.YearMonth, number: Int) -> Bool 
 // The expression names this day, and the month has no such day.
 spec fn Calendar.misses_named(self, month: time.YearMonth, day: MissingDay) -> Bool {
   not month_has(month, day) and match day {
-    :numbered(number) => @asks_for(number) and not @does_without(month, number)
+    :numbered(number) => @asks_for(month, number) and not @does_without(month, number)
     :fifth(_) => @weekdays.any(rule => rule.names(day))
   }
 }
@@ -356,16 +358,19 @@ pub spec fn Calendar.misses(self, month: time.YearMonth, day: MissingDay) -> Boo
 }
 
 // 15-30/15 asks for each of its days, as 15,30 does. But 25-31 just means the rest of the month,
-// and */10 starts again on the 1st, which is no later than a missing day would have been. So those
-// only ask for their first, unless a weekday picks among them.
-fn Calendar.days_asked_for(self) -> List<Int> {
-  claim every number: Int { result.has(number) == @asks_for(number) }
+// and */10 starts again on the 1st if the next month is one of the job's, which is no later than a
+// missing day would have been. So those only ask for their first, unless a weekday picks among
+// them.
+fn Calendar.days_asked_for(self, month: time.YearMonth) -> List<Int> {
+  claim every number: Int { result.has(number) == @asks_for(month, number) }
 
   is_narrowed = @is_narrowed_by_weekday()
+  has_next_month = covers(@months, month.month % 12 + 1)
   var numbers = List<Int>()
   for rule in @days {
     :among(span) = rule else continue
-    asks_for_each = is_narrowed or (span.first > 1 and span.step > 1)
+    starts_again = span.first <= 1 and has_next_month
+    asks_for_each = is_narrowed or (span.step > 1 and not starts_again)
     if asks_for_each { numbers.append(span.values()) } else { numbers.push(span.first) }
   }
 
@@ -424,7 +429,7 @@ fn Calendar.missing_named_days(self, month: time.YearMonth) -> List<MissingDay> 
 
   var missing = List<MissingDay>()
   dates = month.first_day().through(month.last_day())
-  asked = @days_asked_for()
+  asked = @days_asked_for(month)
   for index, number in asked {
     invariant every day: MissingDay {
       missing.has(day)
