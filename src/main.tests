@@ -571,6 +571,24 @@ test "a job that both uses and shares a resource is refused" with scenarios {
   })
 }
 
+test "a setting on a line of resources is refused, with where it belongs" with scenarios {
+  (line, message) = each(
+    (
+      "shares db limit 1",
+      "'limit' can't be a resource's name: it belongs on its own line in a 'resource' section",
+    ),
+    (
+      "uses db paused",
+      "'paused' can't be a resource's name: it belongs on its own line in a 'job' section",
+    ),
+  )
+  job = "at 0 9 * * *; in UTC; takes 1h"
+  with_tool(() => {
+    expect check("year 2027; job a; {job}; {line}; job b; {job}; shares db")
+      == CommandResult { exit_code: 2, stderr: "collide: plan.jobs:6: {message}\n" }
+  })
+}
+
 test "jobs that share a resource only overlap with those that use it" with scenarios {
   plan = """
     year 2027
