@@ -86,8 +86,15 @@ pub data Job {
   is_paused: Bool = false,
 }
 
-// The name is in the form of `unicode.name_key`, so that case doesn't matter.
-pub data Resource { name: Text, access: Access }
+pub data Resource { name: ResourceName, access: Access }
+
+// It's in the form of `unicode.name_key`, so that case doesn't matter.
+pub type ResourceName = Text where not is_setting(it)
+
+// Among resources, one of these words is a setting that has been put on the wrong line.
+pub fn is_setting(word: Str) -> Bool {
+  word is "limit" | "paused" | "after" | "uses" | "shares" | "if-skipped" | "if-repeated"
+}
 
 // A job that `uses` a resource needs it to itself. One that `shares` it can run beside others that
 // do.

@@ -68,6 +68,32 @@ test "no invisible character changes which resources a line names" {
   }
 }
 
+// Each kind of line that names resources, with `name` first, last or between others.
+fn lines_naming(name: Str) -> Text {
+  names = each("{name}", "db {name}", "{name} db", "db,{name},ftp")
+  "{each("uses", "shares", "paused; uses", "resource")} {names}"
+}
+
+const settings: [Str] = ["limit", "paused", "after", "uses", "shares", "if-skipped", "if-repeated"]
+
+test "a setting is never taken for a resource, however it's written" {
+  setting = each(settings)
+  written = each("{setting}", setting.upper_ascii(), "{setting[..1].upper_ascii()}{setting[1..]}")
+  lines = lines_naming(each(copy written, "{written[..2]}\u{200b}{written[2..]}"))
+  section = if setting == "limit" { "resource" } else { "job" }
+  expect parse_after_job(lines) fails Mistake {
+    line_number: some(8 + lines.count(";")),
+    reason: "'{written}' can't be a resource's name: it belongs on its own line in a '{section}' section",
+  }
+}
+
+test "a longer name can have a setting in it" {
+  setting = each(settings)
+  name = each("rate-{setting}", "{setting}s", "{setting}.db")
+  read = parse_after_job("shares {name}; resource {name}; limit 2")
+  expect read.jobs[0].resources.last() == shared(name) and read.limits.get(name) == 2
+}
+
 test "a limit can come before or after the jobs, and names its resource as they do" {
   job = "job a\nat @daily\nin UTC\ntakes 1m\nshares db ftp tape\n"
   heading = each("DB", "d\u{200b}b ,", "db, DB")
