@@ -62,7 +62,8 @@ out don't. A note isn't a finding, and doesn't affect the exit code.
 | `paused` | The job is switched off, and is never due. |
 
 Any number of runs can share a resource that has no `resource` section. A job can't both use and share the
-same resource.
+same resource. Each setting needs its own line, so `shares db limit 1` is refused: no resource can be named
+`limit`, `paused`, `after`, `uses`, `shares`, `if-skipped` or `if-repeated`, in upper or lower case.
 
 A paused job keeps its row in the table of jobs, but isn't counted as checked. The others are checked as if it
 weren't there, so it neither uses nor shares its resources. Its other lines still have to be right, and a

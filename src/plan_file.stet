@@ -5,7 +5,7 @@ import ./calendar { Calendar }
 import ./clock { Offset, Zone }
 import ./plan {
   Access, Dependency, Durations, IfRepeated, IfSkipped, Job, JobId, Limit, Minutes, Period, Plan,
-  Resource, ZoneId,
+  Resource, ResourceName, ZoneId,
 }
 import ./sections { Line, Mistake, Section }
 
@@ -186,10 +186,22 @@ fn parse_resources(section: Section) -> List<Resource> {
 
 // Names are separated by spaces or commas. Invisible characters are left out, since jobs whose
 // names only looked the same would never be compared.
-fn parse_resource_names(line: Line) -> List<Text> {
+fn parse_resource_names(line: Line) -> List<ResourceName> {
   names = without_invisible(line.values.join(" ")).replace(",", " ")
   if names.is_blank() { fail line.unlike("{line.keyword} warehouse") }
-  names.words().map(name => unicode.name_key(name))
+  names.words().map(written => parse_resource_name(line, written))
+}
+
+fn parse_resource_name(line: Line, written: Str) -> ResourceName {
+  name = unicode.name_key(written)
+  if plan.is_setting(name) {
+    section = if name == "limit" { "resource" } else { "job" }
+    fail line.mistake(
+      "'{written}' can't be a resource's name: it belongs on its own line in a '{section}' section"
+    )
+  }
+
+  name
 }
 
 fn without_invisible(text: Str) -> Text {
