@@ -589,6 +589,26 @@ test "a setting on a line of resources is refused, with where it belongs" with s
   })
 }
 
+test "a # that touches a resource's name is refused" with scenarios {
+  job = "at 0 9 * * *; in UTC; takes 1h"
+  with_tool(() => {
+    expect check("year 2027; job a; {job}; uses db; job b; {job}; uses db# main one")
+      == CommandResult {
+        exit_code: 2,
+        stderr: "collide: plan.jobs:11: 'db#' can't be a resource's name: a # begins a comment only after a space\n",
+      }
+  })
+}
+
+test "a weekday's #2 that a space has made into a comment is refused" with scenarios {
+  with_tool(() => {
+    expect check("year 2027; job a; at 0 9 * * fri #2; in UTC; takes 1h") == CommandResult {
+      exit_code: 2,
+      stderr: "collide: plan.jobs:3: a # and a digit can't begin a comment here: write 'fri#2' for the second Friday, or '# 2' for a comment\n",
+    }
+  })
+}
+
 test "jobs that share a resource only overlap with those that use it" with scenarios {
   plan = """
     year 2027
