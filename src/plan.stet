@@ -88,8 +88,9 @@ pub data Job {
 
 pub data Resource { name: ResourceName, access: Access }
 
-// It's in the form of `unicode.name_key`, so that case doesn't matter.
-pub type ResourceName = Text where not is_setting(it)
+// It's in the form of `unicode.name_key`, so that case doesn't matter. A # in it would be a
+// comment that had lost its space.
+pub type ResourceName = Text where not is_setting(it) and not it.has('#')
 
 // Among resources, one of these words is a setting that has been put on the wrong line.
 pub fn is_setting(word: Str) -> Bool {

@@ -87,6 +87,20 @@ test "a setting is never taken for a resource, however it's written" {
   }
 }
 
+test "nothing with a # is taken for a resource" {
+  written = each("db#", "DB#main", "db#2", "d#b#")
+  lines = lines_naming(written)
+  expect parse_after_job(lines) fails Mistake {
+    line_number: some(8 + lines.count(";")),
+    reason: "'{written}' can't be a resource's name: a # begins a comment only after a space",
+  }
+}
+
+test "a # after a comma or an invisible character is refused, and isn't a resource or a comment" {
+  line = "{each("uses", "shares", "resource")} {each("link,#main", "link \u{200b}#main", ",#")}"
+  expect parse_after_job(line) fails Mistake { line_number: some(8), .. }
+}
+
 test "a longer name can have a setting in it" {
   setting = each(settings)
   name = each("rate-{setting}", "{setting}s", "{setting}.db")
@@ -144,6 +158,35 @@ test "a job can come after one that's further down, but only once" {
 test "a comment doesn't swallow a setting that an editor shows on the next line" {
   hidden = sample.replace("if-skipped late", "# nightly{each("\r", "\u{2028}")}uses db")
   expect parse(hidden) fails Mistake { line_number: some(6), .. }
+}
+
+// A space could otherwise cut the expression short, and leave one that's still valid.
+test "a space that slips into a cron expression is never passed over" {
+  weekdays = each("fri", "5", "mon,SAT", "sun#1,tue") + "#{each(1..=5)}" + each("", ",wed")
+  expression = "30 1 * * {weekdays}"
+  space = each(" ", "\t", "\u{a0}")
+  for at in expression.size - weekdays.size + 1..expression.size {
+    slipped = expression[..at] + space + expression[at..]
+    expect parse(sample.replace("30 1 * * fri#2", slipped)) fails Mistake {
+      line_number: some(3),
+      ..,
+    }
+  }
+}
+
+test "only on an 'at' line is a comment refused, and only if it begins with # and a digit" {
+  digit = each(0..=9)
+  for index, line in every_line {
+    for comment in ["#{digit}", "#{digit}nd try", "# {digit}", "#x{digit}", "# x #{digit}", "#"] {
+      if line.starts_with("at ") and comment.starts_with("#{digit}") {
+        expect_refused(index, "{line} {comment}", index + 1)
+      } else {
+        var lines = every_line.map(other => "{other}")
+        lines[index].add(" {comment}")
+        expect parse(lines.join("\n")) == parse(every_line.join("\n"))
+      }
+    }
+  }
 }
 
 test "a year can start on any date" {
