@@ -28,8 +28,8 @@
 11. Sharing never hides an overlap with a job that `uses` the resource.
 12. A paused job never overlaps with anything, and never holds a place in a shared resource.
 13. A monthly job that loses its run to a short month is reported, however its days are written.
-14. None of `limit`, `paused`, `after`, `uses`, `shares`, `if-skipped` and `if-repeated` is ever taken for a
-    resource.
+14. None of `limit`, `paused`, `after`, `uses`, `shares`, `if-skipped` and `if-repeated`, and nothing with a `#`,
+    is ever taken for a resource.
 
 ## Other rules
 - A job may start in the minute when another ends. A run that takes 30m from 01:00 is over at 01:30.

@@ -44,6 +44,11 @@ couldn't be written (141 if a pipe was closed). The file name `-` reads standard
     resource ftp
       limit 2                            # how many runs can share it at once, from 1 to 1000
 
+A comment begins at a `#` that starts a line or follows a space or a tab, and runs to the end of the line. A `#`
+within a word, as in `fri#2`, doesn't begin one, and a resource's name can't have one, so `uses db# main` is
+refused. On an `at` line, a comment can't begin with `#` and a digit, since `fri #2` is likely to mean `fri#2`.
+Write `# 2` there.
+
 A zone has only the changes that you list, so a year from April 2027 needs those of spring 2028 too.
 If a zone's offset in the year's last minute differs from that in its first, a note says that a change may
 be missing. That's only a hint: a lasting change gets the note too, and two missing changes that cancel

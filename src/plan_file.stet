@@ -156,6 +156,12 @@ fn parse_job(section: Section, zones: [Zone]) -> Job {
 }
 
 fn parse_calendar(line: Line) -> Calendar {
+  if line.comment.bytes is ['#', next, ..] and next.is_digit() {
+    fail line.mistake(
+      "a # and a digit can't begin a comment here: write 'fri#2' for the second Friday, or '# 2' for a comment"
+    )
+  }
+
   Calendar.parse(line.values.join(" ")) catch e { fail line.mistake(e.reason) }
 }
 
@@ -194,6 +200,12 @@ fn parse_resource_names(line: Line) -> List<ResourceName> {
 
 fn parse_resource_name(line: Line, written: Str) -> ResourceName {
   name = unicode.name_key(written)
+  if name.has('#') {
+    fail line.mistake(
+      "'{written}' can't be a resource's name: a # begins a comment only after a space"
+    )
+  }
+
   if plan.is_setting(name) {
     section = if name == "limit" { "resource" } else { "job" }
     fail line.mistake(

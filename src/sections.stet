@@ -4,8 +4,9 @@ import unicode
 // A mistake in the file. It has no line number if something is missing from the file as a whole.
 pub data Mistake { line_number: Int?, reason: Text }
 
-// A line's first word is its keyword, and the rest are its values.
-pub data Line { number: Int, keyword: Text, values: List<Text> }
+// A line's first word is its keyword, and the rest are its values, up to any comment. `comment` is
+// just that comment's first word, with its #.
+pub data Line { number: Int, keyword: Text, values: List<Text>, comment: Text = "" }
 
 pub data Section { heading: Line, settings: List<Line> = [] }
 
@@ -40,9 +41,13 @@ fn read_line(number: Int, bytes: [u8]) -> Line? {
     }
   }
 
-  var words = List<Text>()
+  var words = List<Text>(), comment = ""
   for word in unicode.words(text) {
-    if word.starts_with("#") { break }
+    if word.starts_with("#") {
+      comment = word
+      break
+    }
+
     if word.char_list().any(char => char.is_unsafe_to_print()) {
       fail Mistake { line_number: number, reason: "the line has a control character" }
     }
@@ -50,7 +55,7 @@ fn read_line(number: Int, bytes: [u8]) -> Line? {
     words.push(word)
   }
 
-  Line { number, keyword: try words.first(), values: copy words[1..] }
+  Line { number, keyword: try words.first(), values: copy words[1..], comment }
 }
 
 // Only some editors start a new line at these, so there's no telling whether one ends a comment.
