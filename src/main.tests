@@ -1063,6 +1063,17 @@ test "a mistake in a paused job is refused with its line" with scenarios {
   })
 }
 
+test "a weekday that ends with L is quoted as it was written" with scenarios {
+  weekday = each("L", "jul")
+  hint = "0 to 7, sun to sat, or a form such as friL or fri#2"
+  with_tool(() => {
+    expect check("year 2027; job a; at 0 0 * * {weekday}; in UTC; takes 1h") == CommandResult {
+      exit_code: 2,
+      stderr: "collide: plan.jobs:3: '{weekday}' isn't a valid weekday: expected {hint}\n",
+    }
+  })
+}
+
 test "input that can't be used exits with 2" with scenarios {
   with_tool(() => {
     write_file("jobs.txt", "year 2027\njob a\n")
