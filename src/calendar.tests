@@ -369,3 +369,14 @@ test "a mistake is refused with its reason" {
   )
   expect Calendar.parse(expression) fails InvalidCalendar { reason }
 }
+
+test "a bad value is refused by quoting its whole item, in any field and any form" {
+  field = each(Field.all)
+  bad = each("", "x", "99", "april")
+  item = each("{bad}", "{bad}/2", "{bad}-5", "1-{bad}", "1-{bad}/2", "x{bad}L", "{bad}#2")
+  var fields: List<Text> = ["0", "0", "*", "*", "*"]
+  fields[Int(field)] = "1,{item}{each("", ",2")}"
+  expect Calendar.parse(fields.join(" ")) fails InvalidCalendar {
+    reason: "'{item}' isn't a valid {field.name}: expected {field.hint}",
+  }
+}
