@@ -68,6 +68,7 @@
   month is in the year if its last day is.
 - A step can be up to 60 for the minute, 24 for the hour, 31 for the day, 12 for the month and 7 for the
   weekday. One that goes past the end of its range gives only the first value, so `15/60` is minute 15.
+- A bad value in a cron expression is refused by quoting its whole item, from comma to comma, as in `'1-32'`.
 - Beside a run with no recent input, the report names the input's next run if it starts within 24 hours.
 - Overlaps, runs over a limit and early starts are listed with certain ones first, and then by first
   occurrence. Ties over a limit go by the file's order of jobs, and then the job's order of resources.

@@ -84,11 +84,11 @@ fn parse_weekday_rule(item: Str) -> WeekdayRule {
   if item.cut('#') is (name, some(digits)) {
     some(week) = digits.parse_digits(10) else fail InvalidCalendar { reason: week_hint }
     if not 1 <= week <= 5 { fail InvalidCalendar { reason: week_hint } }
-    return :nth(Field.weekday.parse_value(name) % 7, week)
+    return :nth(Field.weekday.parse_value(name, item) % 7, week)
   }
 
   if (item.strip_suffix("L") else item.strip_suffix("l")) is some(name) {
-    return :last(Field.weekday.parse_value(name) % 7)
+    return :last(Field.weekday.parse_value(name, item) % 7)
   }
 
   :among(Field.weekday.parse_span(item))
@@ -104,9 +104,9 @@ fn Field.parse_span(self, item: Str) -> Span {
   if range == "*" { return Span { first: @low, last: @high, step } }
 
   (first_text, last_text) = range.cut('-')
-  first = @parse_value(first_text)
+  first = @parse_value(first_text, item)
   var last = if step_digits is none { first } else { @high }
-  if last_text is some(text) { last = @parse_value(text) }
+  if last_text is some(text) { last = @parse_value(text, item) }
   if self is :weekday and last == 0 and first > 0 { last = 7 }  // As in fri-sun.
   if last < first {
     fail InvalidCalendar { reason: "the range '{range}' runs backward" }
@@ -119,7 +119,9 @@ fn Field.invalid_step(self, item: Str) -> InvalidCalendar {
   InvalidCalendar { reason: "the step in '{item}' has to be 1 to {@max_step}" }
 }
 
-fn Field.parse_value(self, text: Str) -> Int {
+// `text` is a part of `item`. A refusal quotes all of that, since the part may be empty or half a
+// word.
+fn Field.parse_value(self, text: Str, item: Str) -> Int {
   position = match self {
     :month => find_name(time.month_names, text)
     :weekday => find_name(weekday_names, text)
@@ -128,7 +130,7 @@ fn Field.parse_value(self, text: Str) -> Int {
 
   if position is some(index) { return @low + index }
   if text.parse_digits(10) is some(value) and @low <= value <= @high { return value }
-  fail InvalidCalendar { reason: "'{text}' isn't a valid {@name}: expected {@hint}" }
+  fail InvalidCalendar { reason: "'{item}' isn't a valid {@name}: expected {@hint}" }
 }
 
 fn find_name(names: [Str], text: Str) -> Int? {
