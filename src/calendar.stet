@@ -430,7 +430,7 @@ fn Calendar.missing_named_days(self, month: time.YearMonth) -> List<MissingDay> 
   }
 
   var missing = List<MissingDay>()
-  dates = month.first_day().through(month.last_day())
+  last = month.last_day()
   asked = @days_asked_for(month)
   for index, number in asked {
     invariant every day: MissingDay {
@@ -438,7 +438,7 @@ fn Calendar.missing_named_days(self, month: time.YearMonth) -> List<MissingDay> 
         == (day is :numbered(done) and asked[..index].has(done) and @misses_named(month, day))
     }
 
-    if number > dates.size and @loses(month, number) { missing.push_unique(:numbered(number)) }
+    if number > last.day and @loses(month, number) { missing.push_unique(:numbered(number)) }
   }
 
   for index, rule in @weekdays {
@@ -448,7 +448,8 @@ fn Calendar.missing_named_days(self, month: time.YearMonth) -> List<MissingDay> 
           and (day is :numbered(_) or @weekdays[..index].any(done => done.names(day))))
     }
 
-    if rule is :nth(weekday, 5) and not dates.any(date => rule.matches(date)) {
+    if rule is :nth(weekday, 5)
+        and not month.first_day().through(last).any(date => rule.matches(date)) {
       missing.push_unique(:fifth(weekday))
     }
   }
@@ -479,11 +480,14 @@ fn Calendar.first_pick(self, month: time.YearMonth) -> time.Date? {
 // loses the 31st.
 fn Calendar.lost_monthly_run(self, month: time.YearMonth) -> Int? {
   claim (result is not none)
-    == (not @is_due_within(month, 1, 31) and long_months.all(long => @first_pick(long) is not none))
+    == (time.month_length(month.year, month.month) < 31
+      and not @is_due_within(month, 1, 31)
+      and long_months.all(long => @first_pick(long) is not none))
   claim if result is some(number) and covers(@months, month.month) {
     not month_has(month, :numbered(number))
   }
 
+  if month.last_day().day == 31 { return none }
   first = month.first_day()
   if first.through(date_in(month, 31)).any(date => @is_due_on(date)) { return none }
   if long_months.any(long => @first_pick(long) is none) { return none }
