@@ -1,10 +1,6 @@
 # Notes
 
 ## Open questions about the spec
-- What should happen to a job that's still on, and comes `after` a paused one? The ticket for pausing says
-  that no finding names a paused job, but that would pass a job whose data never comes, against rule 4. So
-  each of its runs is reported as starting with no run of the paused job, and that finding names it. To
-  see the estate without it, pause that job too, or take out its `after` line.
 - Should a monthly job be reported if only an `L` would have given its lost run, as in `0 9 25-30,L * */7`? The
   ticket on lost runs has three conditions that leave `L` out, but rules 9 and 13 say yes. So it's reported.
 - Should rule 9 outrank "due in the seven days before"? A job whose dates have to match a weekday too is told
@@ -83,6 +79,8 @@
   at, even if it puts the clock back before midnight.
 - A paused job is never due, and counts as neither using nor sharing its resources. No note names it, and no
   finding does, except as the missing input of a job that isn't paused. Its zone brings about no "Only" line.
+- Each run of a job that comes `after` a paused one is reported as starting with no run of it. To see the estate
+  without that finding, pause that job too, or take out its `after` line.
 - A paused job's lines are read and refused like any other's, and it counts as a job that's in the file: an
   `after` line can name it, and a `resource` section can name what only it shares.
 - Resource names ignore case and invisible characters, such as a zero-width space, and can be separated by

@@ -51,8 +51,9 @@ Write `# 2` there.
 
 A zone has only the changes that you list, so a year from April 2027 needs those of spring 2028 too.
 If a zone's offset in the year's last minute differs from that in its first, a note says that a change may
-be missing. That's only a hint: a lasting change gets the note too, and two missing changes that cancel
-out don't. A note isn't a finding, and doesn't affect the exit code.
+be missing. That's only a hint, so check each zone's changes yourself. A lasting change gets the note too, and
+the note misses a zone that lists no changes, two missing changes that cancel out, and the third change of a
+year that needs three, such as London's from 2027-03-28. A note isn't a finding, and doesn't affect the exit code.
 
 | A job's setting | Meaning |
 |-|-|
@@ -77,6 +78,9 @@ and comes `after` it, since that job's data never comes.
 
 For a job that Vixie cron runs at a fixed time of day, write `if-skipped late` and `if-repeated once`.
 
+Skipped runs that start `late` in the same minute count as one run. Your scheduler may start each of them, and
+then they could overlap or go over a limit in a way that isn't reported.
+
 A cron expression has a minute, an hour, a day, a month and a weekday, with `*`, lists, ranges, steps
 and three-letter names, or is a shorthand such as `@daily`. The day can also be `L`, the month's last,
 or `LW`, its last from Monday to Friday. The weekday can be `friL`, the last Friday, or `fri#2`, the
@@ -87,9 +91,12 @@ A step can be up to 60 minutes or 24 hours, which gives only its range's first v
 
 - **Skipped and repeated runs:** one that's due at a time which a clock change skips or repeats, or on
   a day that the month lacks, such as the 31st or a fifth Friday. A job that's due on a month's last day
-  has lost no numbered day in that month, so `31,L` isn't reported.
+  has lost no numbered day in that month, so `31,L` isn't reported. If a date has to match a weekday too, as
+  in `25-31 * */7`, a lacking day counts only if it would have been on that weekday, and the job isn't due then
+  or in the seven days before. NOTES.md has the exact rules.
 - **Overlaps:** a job that starts with or during another, if one `uses` a resource that the other uses or
-  shares, or a job that starts during its own previous run.
+  shares, or a job that starts during its own previous run. One that begins after the year belongs to the next
+  year's check.
 - **Over the limit:** a run that shares a resource, and starts in a minute when more runs than its limit
   hold places in it. Each sharing run holds one until the minute when it ends. That includes the run itself,
   all that start with it, its job's earlier runs and runs from outside the year, but none that `uses` it.
@@ -118,12 +125,14 @@ nor shares anything.
   `once` that's only the first showing, and with `late` a skipped run starts when the clocks jump over it.
 - **Skipped and repeated runs.** Each job's due times in the year that its clock skips or repeats are
   found, whatever the scheduler does with them.
-- **Days that a month lacks.** A missing fifth weekday is found. So is a missing day such as the 31st, unless
-  the job is due on that month's last day. Only some of a range's days count, as NOTES.md says: for `25-31`
-  it's just the 25th, and for `*/10` just the 1st. So this doesn't prove that every lost run is found.
+- **Days that a month lacks.** A missing fifth weekday is found, and so is each numbered day that's missing by
+  the rules in NOTES.md. The only other day that's found is one that the month lacks, for a monthly job with no
+  run in the 31 days from its 1st. Telling which weekdays a job has, and that they leave a day out, is only tested.
+- **Monthly jobs.** If a job would run in any month of 31 days, however its days and weekdays are written, then
+  each of its months counts toward a finding, or has a run in the 31 days from its 1st.
 - **Lost days.** If a month lacks any of a job's days, even one within a range, that month counts toward a
-  finding, unless the job is due on its last day or the range begins on the 1st. This isn't proved where a
-  date has to match both a day and a weekday.
+  finding, unless the job is due on its last day or on the next 1st. This doesn't cover a job whose dates have
+  to match both a day and a weekday that leaves some days out.
 - **Overlaps.** For each job with itself, and each pair in which one uses a resource that the other uses or
   shares, no overlap that begins in the year is missed and none is found that the durations rule out. One is
   called certain exactly when it happens with the shortest durations.
@@ -155,14 +164,15 @@ The rest is only tested:
 
 - Reading the file, which includes refusing a mistake with its line, telling when two names are the same
   resource, and working out when the year ends and when each clock change comes. A test puts a slip in every
-  word of every kind of line, apart from the names that it defines.
+  word of every kind of line, apart from the names that it defines. Others try each setting and `#` as a
+  resource's name, and each kind of comment on each kind of line.
 - Which days and times the rest of a cron expression matches. Fixed and generated expressions are compared
   with another cron library over two years.
 - That a missing day is reported whenever a short month makes a job wait longer between runs than it does
   in July and August. This is tried for every range and step, and over 28 years for some late days along
-  with `L`, `LW` and weekdays. It isn't tried for a job that runs in only some months, or where a date has to
-  match both a day and a weekday, and it can fail there: `0 9 25-31 * */7` has no run in September 2028, and
-  nothing is reported. REVIEWS.md has both cases.
+  with `L`, `LW` and weekdays. It isn't tried for a job that runs in only some months, whose steps are compared
+  with lists of their days instead. Nor is it tried where a date has to match both a day and a weekday, and it
+  can fail there for a job that runs several times a month, as NOTES.md's open questions say.
 - The order of the findings and the peaks, each job's number of runs, the resources that "both use" lists,
   the notes, the "Only" lines, the report's text and the exit code.
 

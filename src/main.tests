@@ -1029,7 +1029,7 @@ test "pausing a job gives the report that deleting it would, apart from its row"
   })
 }
 
-// The ticket has no finding name a paused job, but NOTES.md's rule 4 outranks that.
+// This is the one finding that names a paused job, as NOTES.md's rule 4 calls for.
 test "a job that comes after a paused one never has its data" with scenarios {
   with_tool(
     () => expect_findings(
@@ -1044,6 +1044,31 @@ test "a job that comes after a paused one never has its data" with scenarios {
         """,
     )
   )
+}
+
+test "a paused input keeps its row beside the finding that names it" with scenarios {
+  plan = """
+    year 2027
+    zone London; offset +00:00; change 2027-03-28 01:00 to +01:00; change 2027-10-31 02:00 to +00:00
+    job export; at 0 1 * * *; in London; takes 1h; paused
+    job report; at 0 9 * jul mon; in UTC; takes 1h; after export within 12h
+    """
+  report = """
+    Checked 1 job from 2027-01-01 to 2027-12-31: 1 finding.
+
+    Job     Zone      Runs
+    export  London  paused
+    report  UTC          4
+
+    STARTS BEFORE THE DATA IS READY
+
+    report starts with no run of export in the last 12h
+      certain: 4 times, first on Mon 2027-07-05 09:00 UTC
+        export doesn't start in the next 24 hours either.
+    """
+  with_tool(() => {
+    expect check(plan) == CommandResult { exit_code: 1, stdout: "{report}\n" }
+  })
 }
 
 test "a mistake in a paused job is refused with its line" with scenarios {
