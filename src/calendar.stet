@@ -373,7 +373,8 @@ fn Calendar.days_asked_for(self, month: time.YearMonth) -> List<Int> {
     :among(span) = rule else continue
     starts_again = span.first <= 1 and has_next_month
     asks_for_each = is_narrowed or (span.step > 1 and not starts_again)
-    if asks_for_each { numbers.append(span.values()) } else { numbers.push(span.first) }
+    values: List<Int> = if asks_for_each { span.values() } else { [span.first] }
+    numbers.append(values.filter(value => not numbers.has(value)))
   }
 
   numbers
