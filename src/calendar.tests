@@ -267,6 +267,16 @@ test "a day that has to match a weekday too is missing by the date that it would
   var weekdays = field_text(weekday.0, weekday.1, 0, 7, 7)
   if star.0 { days = "*/{31 - star.1 % 31},{days}" } else { weekdays = "*/7,{weekdays}" }
   months = month.map(items => field_text(items.0, items.1, 1, 12, 12)) else "*"
+  expect_missing_by_date(days, months, weekdays, place)
+}
+
+// Drawn jobs are seldom like these. With 26-31 and monL, one runs in any long month, but not in a
+// February whose last Monday is the 24th.
+test "a form with # or L counts only if a monthly job would be left with no run" {
+  expect_missing_by_date(each("*/31,26-31", "*/31,27-31"), "*", "tue", each(Place.all))
+}
+
+fn expect_missing_by_date(days: Str, months: Str, weekdays: Str, place: Place) {
   due = Calendar.parse("0 0 {days} {months} {weekdays}{place.text}")
 
   // Each field by itself, which the tests above compare with the library.
