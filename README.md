@@ -78,8 +78,8 @@ and comes `after` it, since that job's data never comes.
 
 For a job that Vixie cron runs at a fixed time of day, write `if-skipped late` and `if-repeated once`.
 
-Skipped runs that start `late` in the same minute count as one run. Your scheduler may start each of them, and
-then they could overlap or go over a limit in a way that isn't reported.
+Skipped runs that start `late` in the same minute count as one run, along with any that's due then anyway. Your
+scheduler may start each of them, and then they could overlap or go over a limit in a way that isn't reported.
 
 A cron expression has a minute, an hour, a day, a month and a weekday, with `*`, lists, ranges, steps
 and three-letter names, or is a shorthand such as `@daily`. The day can also be `L`, the month's last,
@@ -93,7 +93,9 @@ A step can be up to 60 minutes or 24 hours, which gives only its range's first v
   a day that the month lacks, such as the 31st or a fifth Friday. A job that's due on a month's last day
   has lost no numbered day in that month, so `31,L` isn't reported. If a date has to match a weekday too, as
   in `25-31 * */7`, a lacking day counts only if it would have been on that weekday, and the job isn't due then
-  or in the seven days before. NOTES.md has the exact rules.
+  or in the seven days before. A run in those days makes up for it even if the job then waits a little longer than
+  usual. For example, `0 9 25-31/2 * */3` waits 34 days from 25 April 2027, against at most 31 across long months,
+  and that isn't reported. NOTES.md has the exact rules.
 - **Overlaps:** a job that starts with or during another, if one `uses` a resource that the other uses or
   shares, or a job that starts during its own previous run. One that begins after the year belongs to the next
   year's check.
@@ -172,7 +174,7 @@ The rest is only tested:
   in July and August. This is tried for every range and step, and over 28 years for some late days along
   with `L`, `LW` and weekdays. It isn't tried for a job that runs in only some months, whose steps are compared
   with lists of their days instead. Nor is it tried where a date has to match both a day and a weekday, and it
-  can fail there for a job that runs several times a month, as NOTES.md's open questions say.
+  can fail there for a job that runs several times a month, since a run in the week before makes up for a day.
 - The order of the findings and the peaks, each job's number of runs, the resources that "both use" lists,
   the notes, the "Only" lines, the report's text and the exit code.
 
