@@ -1,15 +1,16 @@
 import zone
+import ./cron
 import ./helpers { at, date }
 
 fn due_dates(expression: Str, first: Str, last: Str) -> Text {
-  Calendar.parse(expression)
+  cron.parse(expression)
     .due_times(date(first), date(last))
     .map(due => "{clock.date_of(due)}")
     .join(" ")
 }
 
 fn missing(expression: Str, day_in_month: Str) -> List<MissingDay> {
-  Calendar.parse(expression).missing_days(date(day_in_month).year_month())
+  cron.parse(expression).missing_days(date(day_in_month).year_month())
 }
 
 test "agrees with the library's cron" {
@@ -93,17 +94,7 @@ fn expect_library_agrees(expression: Str) {
     now = next
   }
 
-  expect Calendar.parse(expression).due_times(date("2027-01-01"), date("2028-12-31")) == expected
-}
-
-test "a step of 60 minutes or 24 hours gives only the first value of its range" {
-  (fields, due) = each(
-    ("*/60 */24", "0 0"),
-    ("15/60 6/24", "15 6"),
-    ("30-45/60 9-17/24", "30 9"),
-    ("59/60,0-59/60 23/24,0-23/24", "0,59 0,23"),
-  )
-  expect Calendar.parse("{fields} * * *") == Calendar.parse("{due} * * *")
+  expect cron.parse(expression).due_times(date("2027-01-01"), date("2028-12-31")) == expected
 }
 
 // These months end on a Sunday, a Sunday, a Wednesday, a Friday, a Monday, a Wednesday and a
@@ -157,7 +148,7 @@ fn longest_wait(due: Calendar, first: Str, last: Str) -> Int {
 // The harm to avoid, however the days are written: a short month makes a job wait longer than it
 // does in July and August, and nothing is reported.
 fn expect_long_waits_are_reported(days: Str) {
-  due = Calendar.parse("0 0 {days} * *")
+  due = cron.parse("0 0 {days} * *")
   usual = longest_wait(due, "2027-07-01", "2027-08-31")
   for (before, short, after) in [
     ("2027-01-01", "2027-02-01", "2027-03-31"),
@@ -186,7 +177,7 @@ test "a short month never delays generated days' runs unreported" (day: (Item, I
 test "a short month never delays runs unreported when L, LW or a weekday can make up for it" {
   days = each("29", "30", "31", "28,31", "30,31", "2/2", "15-30/15") + each("", ",L", ",LW")
   weekdays = each("*", "fri", "mon-fri", "friL", "fri#1", "fri#4", "fri#5")
-  due = Calendar.parse("0 0 {days} * {weekdays}")
+  due = cron.parse("0 0 {days} * {weekdays}")
   years = List.filled_by(28, index => 2027 + index)
   usual = years.map(year => longest_wait(due, "{year}-07-01", "{year}-08-31")).max()
     else panic("there are 28")
@@ -219,7 +210,7 @@ fn Calendar.is_due_from(self, month: time.YearMonth, first: Int, last: Int) -> B
 // The harm to avoid, on both sides: a job that runs in every long month has no run in the 31 days
 // from a short month's 1st and isn't told, or it's told that it lost the run that it had.
 fn expect_just_lost_months_are_reported(days: Str, weekdays: Str) {
-  due = Calendar.parse("0 0 {days} * {weekdays}")
+  due = cron.parse("0 0 {days} * {weekdays}")
   for month in short_months() {
     expect due.missing_days(month).size == if due.is_due_from(month, 1, 31) { 0 } else { 1 }
   }
@@ -277,16 +268,16 @@ test "a form with # or L counts only if a monthly job would be left with no run"
 }
 
 fn expect_missing_by_date(days: Str, months: Str, weekdays: Str, place: Place) {
-  due = Calendar.parse("0 0 {days} {months} {weekdays}{place.text}")
+  due = cron.parse("0 0 {days} {months} {weekdays}{place.text}")
 
   // Each field by itself, which the tests above compare with the library.
-  by_day = Calendar.parse("0 0 {days} * *")
-  by_month = Calendar.parse("0 0 * {months} *")
-  by_weekday = Calendar.parse("0 0 * * {weekdays}")
+  by_day = cron.parse("0 0 {days} * *")
+  by_month = cron.parse("0 0 * {months} *")
+  by_weekday = cron.parse("0 0 * * {weekdays}")
   january = date("2027-01-01").year_month()
   if every number in 1..=7 { by_weekday.is_due_from(january, number, number) } { return }
 
-  all_year = Calendar.parse("0 0 {days} * {weekdays}{place.text}")
+  all_year = cron.parse("0 0 {days} * {weekdays}{place.text}")
   is_monthly = january.through(date("2028-12-01").year_month())
     .all(long => long.last_day().day < 31 or all_year.is_due_from(long, 1, 31))
 
@@ -325,10 +316,10 @@ test "a step misses the days that its list would, unless the job starts again on
         expected: List<MissingDay> = if starts_again {
           []
         } else {
-          Calendar.parse("0 0 {listed} {rest}").missing_days(month)
+          cron.parse("0 0 {listed} {rest}").missing_days(month)
         }
 
-        expect Calendar.parse("0 0 {first}-31/{step} {rest}").missing_days(month) == expected
+        expect cron.parse("0 0 {first}-31/{step} {rest}").missing_days(month) == expected
       }
     }
   }
@@ -338,7 +329,7 @@ test "* and 1-31 miss nothing, whatever the months and weekdays" {
   days = each("*", "*/1", "1-31", "1/1")
   weekdays = each("*", "*/7", "*/2", "mon", "mon-fri", "fri#1", "friL")
   for month in short_months() {
-    expect Calendar.parse("0 0 {days} {month.month} {weekdays}").missing_days(month).is_empty()
+    expect cron.parse("0 0 {days} {month.month} {weekdays}").missing_days(month).is_empty()
   }
 }
 
@@ -351,42 +342,9 @@ test "weekdays that leave no day out are judged as * is, however they're written
     "*/7,mon-fri,sat#1,sat#2,sat#3,sat#4,sat#5",
   )
   days = each("31", "27,31", "25-31", "29-31")
-  due = Calendar.parse("0 0 {days} * {weekdays}")
-  daily = Calendar.parse("0 0 {days} * *")
+  due = cron.parse("0 0 {days} * {weekdays}")
+  daily = cron.parse("0 0 {days} * *")
   for month in short_months() {
     expect missing_numbers(due, month) == missing_numbers(daily, month)
-  }
-}
-
-test "a mistake is refused with its reason" {
-  (expression, reason) = each(
-    ("0 0 * *", "expected five fields: minute, hour, day, month and weekday"),
-    ("0 0 0 * * *", "expected five fields: minute, hour, day, month and weekday"),
-    ("60 0 * * *", "'60' isn't a valid minute: expected 0 to 59"),
-    ("0, 0 * * *", "'' isn't a valid minute: expected 0 to 59"),
-    ("0 24 * * *", "'24' isn't a valid hour: expected 0 to 23"),
-    ("0 0 0 * *", "'0' isn't a valid day: expected 1 to 31, L or LW"),
-    ("0 0 * mon *", "'mon' isn't a valid month: expected 1 to 12, or jan to dec"),
-    ("0 22-2 * * *", "the range '22-2' runs backward"),
-    ("*/0 0 * * *", "the step in '*/0' has to be 1 to 60"),
-    ("*/61 0 * * *", "the step in '*/61' has to be 1 to 60"),
-    ("*/90 0 * * *", "the step in '*/90' has to be 1 to 60"),
-    ("0 6/25 * * *", "the step in '6/25' has to be 1 to 24"),
-    ("0 0 */32 * *", "the step in '*/32' has to be 1 to 31"),
-    ("0 0 * */13 *", "the step in '*/13' has to be 1 to 12"),
-    ("0 0 * * */8", "the step in '*/8' has to be 1 to 7"),
-    ("0 0 * * fri#6", "the week after # has to be 1 to 5"),
-  )
-  expect Calendar.parse(expression) fails InvalidCalendar { reason }
-}
-
-test "a bad value is refused by quoting its whole item, in any field and any form" {
-  field = each(Field.all)
-  bad = each("", "x", "99", "april")
-  item = each("{bad}", "{bad}/2", "{bad}-5", "1-{bad}", "1-{bad}/2", "x{bad}L", "{bad}#2")
-  var fields: List<Text> = ["0", "0", "*", "*", "*"]
-  fields[Int(field)] = "1,{item}{each("", ",2")}"
-  expect Calendar.parse(fields.join(" ")) fails InvalidCalendar {
-    reason: "'{item}' isn't a valid {field.name}: expected {field.hint}",
   }
 }

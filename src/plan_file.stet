@@ -3,6 +3,7 @@ import time
 import unicode
 import ./calendar { Calendar }
 import ./clock { Offset, Zone }
+import ./cron
 import ./plan {
   Access, Dependency, Durations, IfRepeated, IfSkipped, Job, JobId, Limit, Minutes, Period, Plan,
   Resource, ResourceName, ZoneId,
@@ -162,7 +163,7 @@ fn parse_calendar(line: Line) -> Calendar {
     )
   }
 
-  Calendar.parse(line.values.join(" ")) catch e { fail line.mistake(e.reason) }
+  cron.parse(line.values.join(" ")) catch e { fail line.mistake(e.reason) }
 }
 
 fn find_zone(line: Line, zones: [Zone]) -> ZoneId {
