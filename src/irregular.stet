@@ -1,8 +1,10 @@
 // Finds the runs that a job's own calendar gets wrong, at clock changes and at month ends. These
 // don't depend on any duration, so they're all certain.
 import time
-import ./calendar { Calendar, MissingDay }
+import ./calendar { Calendar }
 import ./clock { WallTime, Zone, is_ascending }
+import ./missing_days { MissingDay }
+import ./missing_days_truth
 import ./plan { Job, JobId, Period, Plan }
 
 // `count` is how many of the job's runs have this cause.
@@ -144,7 +146,8 @@ fn is_repeated(zone: Zone, wall_time: WallTime) -> Bool {
 
 // `date` is the last of a month that lacks this day of the calendar's.
 spec fn ends_without(date: time.Date, due: Calendar, day: MissingDay) -> Bool {
-  date.day == time.month_length(date.year, date.month) and due.misses(date.year_month(), day)
+  date.day == time.month_length(date.year, date.month)
+    and missing_days_truth.is_missing(due, date.year_month(), day)
 }
 
 spec fn is_exact_at_month_ends(found: Irregularity, due: Calendar, dates: [time.Date]) -> Bool {
@@ -180,7 +183,7 @@ fn at_month_ends(job: JobId, due: Calendar, dates: [time.Date]) -> List<Irregula
 
     month = date.year_month()
     if date != month.last_day() { continue }
-    missing = due.missing_days(month)
+    missing = missing_days.find(due, month)
     for position, day in missing {
       invariant every known, found in by_day {
         found.job == job

@@ -1,11 +1,12 @@
 // Writes the findings for a person to read.
 import time
-import ./calendar { MissingDay }
+import ./calendar
 import ./clashes { Clash, Tally }
 import ./clock { Instant, Zone }
 import ./compare { Certainty, Occurrence }
 import ./findings { Findings }
 import ./irregular { Irregularity }
+import ./missing_days { MissingDay }
 import ./overview
 import ./patterns { Pattern }
 import ./plan { Durations, JobId, Plan }
