@@ -147,18 +147,23 @@ fn lost_fifth_weekdays(due: Calendar, month: time.YearMonth) -> List<Weekday> {
 // The rule for a job that runs in any month of 31 days, but not in the 31 days from this one's 1st.
 // Returns the day on which it would have run. With L, that needn't be a day that's written: 25-30,L
 // on a Sunday loses the 31st.
-pub fn lost_monthly_run(due: Calendar, month: time.YearMonth) -> Int? {
-  claim (result is not none)
-    == (time.month_length(month.year, month.month) < 31
-      and not truth.is_due_within(due, month, 1, 31)
-      and long_months.all(long => first_run_in(due, long) is not none))
+fn lost_monthly_run(due: Calendar, month: time.YearMonth) -> Int? {
+  claim (result is not none) == truth.loses_monthly_run(due, month)
+  claim every number: Int {
+    if result is not none {
+      (result == number) == truth.would_first_run_on(due, month, number)
+    }
+  }
+
   claim if result is some(number) and due.has_month(month.month) {
     number > time.month_length(month.year, month.month)
   }
 
   if month.last_day().day == 31 or is_due_within(due, month, 1, 31) { return none }
   if long_months.any(long => first_run_in(due, long) is none) { return none }
+  proof long_months_stand_for_all(due)
   run = try first_run_in(due, long_months[month.first_day().weekday() - 1])
+  proof first_run_is_the_same_in_any(due, run, month)
   proof due_in_any_month_with_its_day(due, run, month)
   run.day
 }
@@ -183,9 +188,7 @@ fn first_run_in(due: Calendar, month: time.YearMonth) -> time.Date? {
     date.year_month() == month and due.is_due_ignoring_month(date)
   }
 
-  claim if result is some(date) {
-    date.year_month() == month and due.is_due_ignoring_month(date)
-  }
+  claim if result is some(date) { date.year_month() == month and truth.is_first_run(due, date) }
 
   try month.first_day()
     .through(month.last_day())

@@ -9,7 +9,9 @@ pub spec fn is_missing(due: Calendar, month: time.YearMonth, day: MissingDay) ->
     and if any written: MissingDay { loses_written_day(due, month, written) } {
       loses_written_day(due, month, day)
     } else {
-      day is :numbered(number) and missing_days.lost_monthly_run(due, month) == number
+      day is :numbered(number)
+        and loses_monthly_run(due, month)
+        and would_first_run_on(due, month, number)
     }
 }
 
@@ -57,6 +59,45 @@ pub spec fn has_fifth(month: time.YearMonth, weekday: Weekday) -> Bool {
   any date: time.Date {
     date.year_month() == month and date.day > 4 * 7 and time.weekday_of(date) % 7 == weekday
   }
+}
+
+// The job would run in any month of 31 days, but has no run in the 31 days from this short one's
+// 1st.
+pub spec fn loses_monthly_run(due: Calendar, month: time.YearMonth) -> Bool {
+  not is_long(month) and not is_due_within(due, month, 1, 31) and is_monthly(due)
+}
+
+pub spec fn is_monthly(due: Calendar) -> Bool {
+  every long: time.YearMonth {
+    if is_long(long) {
+      any date: time.Date {
+        date.year_month() == long and due.is_due_ignoring_month(date)
+      }
+    }
+  }
+}
+
+// The job's first run is on this day in a long month that begins on the same weekday as `month`.
+pub spec fn would_first_run_on(due: Calendar, month: time.YearMonth, number: Int) -> Bool {
+  any run: time.Date {
+    run.day == number and is_in_long_twin(run, month) and is_first_run(due, run)
+  }
+}
+
+pub spec fn is_in_long_twin(date: time.Date, month: time.YearMonth) -> Bool {
+  is_long(date.year_month()) and (epoch_day_in(month, date.day) - time.epoch_day(date)) % 7 == 0
+}
+
+pub spec fn is_first_run(due: Calendar, run: time.Date) -> Bool {
+  due.is_due_ignoring_month(run) and every earlier: time.Date {
+    if earlier.year_month() == run.year_month() and earlier.day < run.day {
+      not due.is_due_ignoring_month(earlier)
+    }
+  }
+}
+
+pub spec fn is_long(month: time.YearMonth) -> Bool {
+  time.month_length(month.year, month.month) == 31
 }
 
 pub spec fn is_due_within(due: Calendar, month: time.YearMonth, first: Int, last: Int) -> Bool {

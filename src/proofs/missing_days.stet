@@ -38,10 +38,50 @@ pub proof fn no_monthly_run_is_lost_unreported(due: Calendar, month: time.YearMo
   }
 }
 
+// A run in a long month is on the same day in any month that begins on the same weekday and has
+// that day.
 proof fn due_in_any_month_with_its_day(due: Calendar, run: time.Date, month: time.YearMonth) {
-  require time.month_length(run.year, run.month) == 31, due.is_due_ignoring_month(run)
-  require (truth.epoch_day_in(month, run.day) - time.epoch_day(run)) % 7 == 0
+  require truth.is_in_long_twin(run, month), due.is_due_ignoring_month(run)
   claim if run.day <= time.month_length(month.year, month.month) {
     due.is_due_ignoring_month(time.Date { year: month.year, month: month.month, day: run.day })
+  }
+}
+
+proof fn long_months_stand_for_all(due: Calendar) {
+  require long_months.all(long => any date: time.Date {
+    date.year_month() == long and due.is_due_ignoring_month(date)
+  })
+
+  claim truth.is_monthly(due)
+
+  prove every long: time.YearMonth {
+    if truth.is_long(long) {
+      any date: time.Date {
+        date.year_month() == long and due.is_due_ignoring_month(date)
+      }
+    }
+  } by {
+    spec twin = long_months[(truth.epoch_day_in(long, 1) + 3).floor_mod(7)]
+    prove every run: time.Date {
+      if run.year_month() == twin and due.is_due_ignoring_month(run) {
+        any date: time.Date {
+          date.year_month() == long and due.is_due_ignoring_month(date)
+        }
+      }
+    } by {
+      due_in_any_month_with_its_day(due, run, long)
+    }
+  }
+}
+
+proof fn first_run_is_the_same_in_any(due: Calendar, run: time.Date, month: time.YearMonth) {
+  require truth.is_in_long_twin(run, month), truth.is_first_run(due, run)
+  claim every other: time.Date {
+    if truth.is_in_long_twin(other, month) and truth.is_first_run(due, other) {
+      other.day == run.day
+    }
+  } by {
+    due_in_any_month_with_its_day(due, run, other.year_month())
+    due_in_any_month_with_its_day(due, other, run.year_month())
   }
 }
