@@ -3,7 +3,7 @@ part proofs/clashes
 
 import ./clock { Instant }
 import ./compare { Certainty, Occurrence }
-import ./patterns { Pattern }
+import ./patterns { Others, Pattern }
 import ./plan { JobId, Minutes, Plan }
 import ./readiness
 import ./timetable { Timetables, is_expansion }
@@ -284,15 +284,16 @@ fn Pair.tally(self, occurrences: [Occurrence], certainty: Certainty) -> Tally? {
 
   first = try occurrences.first_where(found => found.certainty == certainty)
   starts = occurrences.filter(found => found.certainty == certainty).map(found => found.start)
-  zone = @schedule.zone_of(@job)
-
-  // A paused input is missing whatever its clock does, so its zone explains nothing.
-  other_zone = @schedule.zone_of(if @schedule.jobs[@other].is_paused { @job } else { @other })
   Tally {
     count: starts.size,
     first,
-    patterns: patterns.find(starts, zone, other_zone, @schedule.period),
+    patterns: patterns.find(starts, @schedule.zone_of(@job), @others(), @schedule.period),
   }
+}
+
+// A paused input is missing whatever its clock does, so its zone explains nothing.
+fn Pair.others(self) -> Others {
+  if @schedule.jobs[@other].is_paused { :group([]) } else { :pair(@schedule.zone_of(@other)) }
 }
 
 // Causes with a certain occurrence come first, and each group is in order of time.

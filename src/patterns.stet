@@ -5,42 +5,41 @@ import ./clock { Instant, Zone }
 import ./plan { Period }
 
 pub type Pattern =
-  | near_clock_change          // Within a day of a change in the zone of a job that's involved.
-  | zones_apart(minutes: Int)  // The first zone is this far ahead, as it isn't all year.
-  | near_month_end             // In the first or last `month_end_days` of a month.
+  // Within a day of a change in the zone of a job that's involved.
+  | near_clock_change
+  // The job's zone is this far ahead of the other, as it isn't all year.
+  | zones_apart(minutes: Int, other_zone: Text)
+  // In the first or last `month_end_days` of a month.
+  | near_month_end
+
+// The zones of the other jobs that a cause involves. A gap is only named between a pair of jobs.
+pub type Others = pair(zone: read Zone) | group(zones: [Zone])
 
 pub const month_end_days = 3
 
 // Returns what all of `starts` have in common. They belong to a job in `zone`.
-pub fn find(starts: [Instant], zone: Zone, other_zone: Zone, period: Period) -> List<Pattern> {
+pub fn find(starts: [Instant], zone: Zone, others: Others, period: Period) -> List<Pattern> {
   require not starts.is_empty()
 
   var patterns = List<Pattern>()
-  first_lead = lead(zone, other_zone, starts[0])
-  if starts.all(start => is_near_change(zone, start) or is_near_change(other_zone, start)) {
+  if starts.all(start => others.are_near_change(start) or is_near_change(zone, start)) {
     patterns.push(:near_clock_change)
-  } else if does_lead_vary(zone, other_zone, period)
-      and starts.all(start => lead(zone, other_zone, start) == first_lead) {
-    patterns.push(:zones_apart(first_lead))
+  } else if others is :pair(other) and common_lead(starts, zone, other, period) is some(minutes) {
+    patterns.push(:zones_apart(minutes, other.name))
   }
 
-  if are_near_month_end(starts, zone) { patterns.push(:near_month_end) }
+  if starts.all(start => is_near_month_end(clock.date_of(zone.wall_time(start)))) {
+    patterns.push(:near_month_end)
+  }
+
   patterns
 }
 
-// The same for a cause that involves any number of jobs, which are in `zones`. It names no gap.
-pub fn find_among(starts: [Instant], zone: Zone, zones: [Zone]) -> List<Pattern> {
-  var patterns = List<Pattern>()
-  if starts.all(start => zones.any(each => is_near_change(each, start))) {
-    patterns.push(:near_clock_change)
+fn Others.are_near_change(self, instant: Instant) -> Bool {
+  match self {
+    :pair(zone) => is_near_change(zone, instant)
+    :group(zones) => zones.any(zone => is_near_change(zone, instant))
   }
-
-  if are_near_month_end(starts, zone) { patterns.push(:near_month_end) }
-  patterns
-}
-
-fn are_near_month_end(starts: [Instant], zone: Zone) -> Bool {
-  starts.all(start => is_near_month_end(clock.date_of(zone.wall_time(start))))
 }
 
 fn is_near_change(zone: Zone, instant: Instant) -> Bool {
@@ -50,6 +49,13 @@ fn is_near_change(zone: Zone, instant: Instant) -> Bool {
 fn is_near_month_end(date: time.Date) -> Bool {
   date.day <= month_end_days
     or date.day > time.days_in_month(date.year, date.month) - month_end_days
+}
+
+// Returns `zone`'s lead if it's the same at all of `starts`, though it varies during the period.
+fn common_lead(starts: [Instant], zone: Zone, other_zone: Zone, period: Period) -> Int? {
+  if not does_lead_vary(zone, other_zone, period) { return none }
+  first = lead(zone, other_zone, starts[0])
+  if starts.all(start => lead(zone, other_zone, start) == first) { first } else { none }
 }
 
 // How many minutes `zone` is ahead of `other_zone`.

@@ -2,7 +2,7 @@ import ./helpers { at, london, plan_with, plan_with_change_at_edge }
 
 fn patterns(starts: [Str], other_zone: Zone) -> List<Pattern> {
   period = plan_with("job a; at @daily; in UTC; takes 1m").period
-  find(starts.map(at), london(), other_zone, period)
+  find(starts.map(at), london(), :pair(other_zone), period)
 }
 
 const utc = Zone.new("UTC", 0)
@@ -20,7 +20,7 @@ test "so are starts within a day of a change in the other job's zone" {
 
 test "the gap between two zones is named only if it varies" {
   summer = ["2027-06-10 12:00", "2027-07-10 12:00"]
-  expect patterns(summer, utc) == [:zones_apart(60)]
+  expect patterns(summer, utc) == [:zones_apart(60, "UTC")]
   expect patterns(["2027-01-10 12:00", "2027-07-10 12:00"], utc).is_empty()
 
   var paris = Zone.new("Paris", 60)
@@ -33,7 +33,7 @@ test "a gap that's set as the year begins doesn't vary" {
   var moved = Zone.new("Moved", 0)
   expect moved.add_change(at("2027-01-01 00:00"), 60)
   period = plan_with("job a; at @daily; in UTC; takes 1m").period
-  expect find([at("2027-06-10 12:00")], utc, moved, period).is_empty()
+  expect find([at("2027-06-10 12:00")], utc, :pair(moved), period).is_empty()
 }
 
 test "a gap is named just if it differs between the ends of the job's year" {
@@ -41,7 +41,7 @@ test "a gap is named just if it differs between the ends of the job's year" {
   moved = schedule.zones[schedule.jobs[0].zone]
   (zone, other_zone) = if each(true, false) { (moved, utc) } else { (utc, moved) }
   (start, end) = (schedule.period.start_in(zone), schedule.period.end_in(zone))
-  expect find([at("2027-06-10 12:00")], zone, other_zone, schedule.period).is_empty()
+  expect find([at("2027-06-10 12:00")], zone, :pair(other_zone), schedule.period).is_empty()
     == (moved.offset_at(start) == moved.offset_at(end - 1))
 }
 

@@ -100,23 +100,22 @@ fn describe_tally(schedule: Plan, clash: Clash, tally: Tally) -> Text {
   zone = schedule.zone_of(clash.job)
   count_line(tally.first.certainty, tally.count, tally.first.start, zone)
     + "    {explain(schedule, clash, tally.first)}\n"
-    + only_lines(tally.patterns, zone.name, schedule.zone_of(clash.other).name)
+    + only_lines(tally.patterns, zone.name)
 }
 
 fn count_line(certainty: Certainty, count: Int, first: Instant, zone: Zone) -> Text {
   "  {certainty.name}: {count.with_noun("time")}, first on {wording.instant(first, zone)}\n"
 }
 
-// The zones' names are only for a line about the gap between them.
-fn only_lines(found: [Pattern], zone: Str, other_zone: Str) -> Text {
-  found.map(pattern => "    Only {describe_pattern(pattern, zone, other_zone)}.\n").join("")
+fn only_lines(found: [Pattern], zone: Str) -> Text {
+  found.map(pattern => "    Only {describe_pattern(pattern, zone)}.\n").join("")
 }
 
-fn describe_pattern(pattern: Pattern, zone: Str, other_zone: Str) -> Text {
+fn describe_pattern(pattern: Pattern, zone: Str) -> Text {
   match pattern {
     :near_clock_change => "within a day of a clock change"
     :near_month_end => "within {patterns.month_end_days} days of a month's end"
-    :zones_apart(minutes) => match minutes.sign() {
+    :zones_apart(minutes, other_zone) => match minutes.sign() {
       -1 => "while {zone} is {wording.duration(-minutes)} behind {other_zone}"
       0 => "while {zone} has the same time as {other_zone}"
       else => "while {zone} is {wording.duration(minutes)} ahead of {other_zone}"
@@ -171,7 +170,7 @@ fn describe_holding(
   names = tally.holders.map(holder => describe_holder(schedule, holder))
   count_line(certainty, tally.count, tally.first, zone)
     + "    {runs} {hold} it then: {names.join(", ")}.\n"
-    + only_lines(tally.patterns, zone.name, zone.name)
+    + only_lines(tally.patterns, zone.name)
 }
 
 fn describe_holder(schedule: Plan, holder: Holder) -> Text {

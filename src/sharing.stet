@@ -256,7 +256,7 @@ fn Pool.tally(self, job: JobId, limit: Limit, certainty: Certainty, zones: [Zone
     count: starts.size,
     first,
     holders: @holders(first, certainty),
-    patterns: patterns.find_among(starts, @schedule.zone_of(job), zones),
+    patterns: patterns.find(starts, @schedule.zone_of(job), :group(zones), @schedule.period),
   }
 }
 
