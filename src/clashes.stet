@@ -3,14 +3,15 @@ part proofs/clashes
 
 import ./clock { Instant }
 import ./compare { Certainty, Occurrence }
-import ./patterns { Others, Pattern }
+import ./patterns { Others }
 import ./plan { JobId, Minutes, Plan }
 import ./readiness
+import ./tallies { Tallies, Tally }
 import ./timetable { Timetables, is_expansion }
 import ./truth { Subject, is_overlap, is_whole_truth }
 
-// All the runs of `job` that go wrong in one way because of `other`. It has at least one tally.
-pub data Clash { job: JobId, other: JobId, cause: Cause, certain: Tally?, possible: Tally? }
+// All the runs of `job` that go wrong in one way because of `other`.
+pub data Clash { job: JobId, other: JobId, cause: Cause, tallies: Tallies<OtherStart> }
 
 pub type Cause =
   | overlaps_itself
@@ -19,7 +20,8 @@ pub type Cause =
   | input_missing(within: Minutes)
   | input_unfinished
 
-pub data Tally { count: Int, first: Occurrence, patterns: List<Pattern> }
+// The start of the other job's run that's involved, if there is one.
+pub type OtherStart = Instant?
 
 // Two jobs that are being compared. The occurrences are runs of `job`.
 type Pair { schedule: read Plan, job: JobId, other: JobId }
@@ -39,7 +41,7 @@ pub fn find_overlaps(schedule: Plan, timetables: Timetables) -> List<Clash> {
     found.append(overlaps_of(id, schedule, timetables))
   }
 
-  most_urgent_first(found)
+  found.sorted_by(clash => clash.tallies.urgency())
 }
 
 fn overlaps_of(job: JobId, schedule: Plan, timetables: Timetables) -> List<Clash> {
@@ -147,7 +149,7 @@ pub fn find_early_starts(schedule: Plan, timetables: Timetables) -> List<Clash> 
     found.append(early_starts_of(id, schedule, timetables))
   }
 
-  most_urgent_first(found)
+  found.sorted_by(clash => clash.tallies.urgency())
 }
 
 fn early_starts_of(job: JobId, schedule: Plan, timetables: Timetables) -> List<Clash> {
@@ -253,8 +255,10 @@ fn Pair.clashes(self, cause: Cause, occurrences: [Occurrence]) -> List<Clash> {
       job: @job,
       other: @other,
       cause,
-      certain: @tally(occurrences, :certain),
-      possible: @tally(occurrences, :possible),
+      tallies: Tallies {
+        certain: @tally(occurrences, :certain),
+        possible: @tally(occurrences, :possible),
+      },
     },
   ]
 }
@@ -272,21 +276,23 @@ spec fn lists(occurrences: [Occurrence], schedule: Plan, subject: Subject) -> Bo
     }
 }
 
-fn Pair.tally(self, occurrences: [Occurrence], certainty: Certainty) -> Tally? {
+fn Pair.tally(self, occurrences: [Occurrence], certainty: Certainty) -> Tally<OtherStart>? {
   proved require compare.is_each_once_in_order(occurrences)
   claim (result is not none) == occurrences.any(found => found.certainty == certainty)
-  claim if result is some(Tally { count, first, .. }) {
-    count == occurrences.count(found => found.certainty == certainty)
-      and occurrences.has(first)
-      and first.certainty == certainty
-      and occurrences.all(found => found.certainty != certainty or first.start <= found.start)
+  claim if result is some(tally) {
+    tally.certainty == certainty
+      and tally.count == occurrences.count(found => found.certainty == certainty)
+      and occurrences.has(truth.first_of(tally))
+      and occurrences.all(found => found.certainty != certainty or tally.first <= found.start)
   }
 
   first = try occurrences.first_where(found => found.certainty == certainty)
   starts = occurrences.filter(found => found.certainty == certainty).map(found => found.start)
   Tally {
+    certainty,
     count: starts.size,
-    first,
+    first: first.start,
+    detail: first.other_start,
     patterns: patterns.find(starts, @schedule.zone_of(@job), @others(), @schedule.period),
   }
 }
@@ -294,14 +300,4 @@ fn Pair.tally(self, occurrences: [Occurrence], certainty: Certainty) -> Tally? {
 // A paused input is missing whatever its clock does, so its zone explains nothing.
 fn Pair.others(self) -> Others {
   if @schedule.jobs[@other].is_paused { :group([]) } else { :pair(@schedule.zone_of(@other)) }
-}
-
-// Causes with a certain occurrence come first, and each group is in order of time.
-fn most_urgent_first(found: [Clash]) -> List<Clash> {
-  claim is_permutation(result, found)
-
-  found.sorted_by(clash => {
-    leading = clash.certain else clash.possible else panic("a clash has a tally")
-    (clash.certain is none, leading.first.start)
-  })
 }

@@ -14,8 +14,8 @@ fn summarize(jobs: Str, found: [Clash]) -> List<Summary> {
     clash => (
       "{schedule.jobs[clash.job].name} {schedule.jobs[clash.other].name}",
       clash.cause,
-      clash.certain?.count else 0,
-      clash.possible?.count else 0,
+      clash.tallies.certain?.count else 0,
+      clash.tallies.possible?.count else 0,
     )
   )
 }
@@ -61,8 +61,10 @@ test "a job overlaps itself without any resource" {
 test "one cause can be certain on some days and possible on others" {
   jobs = "job a; at 0 3 * * *; in UTC; takes 1h to 2h; uses db; job b; at 30 4 * * *; in London; takes 5m; uses db"
   [clash] = overlaps(jobs) else panic("there's one cause")
-  expect clash.certain?.count == 217 and clash.certain?.first.start == at("2027-03-28 03:30")
-  expect clash.possible?.count == 148 and clash.possible?.first.start == at("2027-01-01 04:30")
+  expect clash.tallies.certain?.count == 217
+    and clash.tallies.certain?.first == at("2027-03-28 03:30")
+  expect clash.tallies.possible?.count == 148
+    and clash.tallies.possible?.first == at("2027-01-01 04:30")
 }
 
 test "a run from the old year can overlap one in the new, and certain causes come first" {
@@ -80,7 +82,7 @@ test "causes are in order of their first certain occurrence, and not of the file
 test "a shared start at New Year counts whichever job is listed first" {
   a = "job a; at 0 20 31 12 *; in New_York; takes 1m; uses db;"
   b = "job b; at 0 1 1 1 *; in UTC; takes 1m; uses db;"
-  expect overlaps(each(a + b, b + a)).map(clash => clash.certain?.count) == [2]
+  expect overlaps(each(a + b, b + a)).map(clash => clash.tallies.certain?.count) == [2]
 }
 
 fn early_start_counts(jobs: Str) -> List<Summary> {
@@ -117,5 +119,5 @@ test "a paused input's zone brings about no pattern" {
   is_paused = each(false, true)
   schedule = plan_with(b + a + if is_paused { "paused" } else { "" })
   [clash] = find_early_starts(schedule, timetable.expand_all(schedule)) else panic("one cause")
-  expect clash.certain?.patterns.size == if is_paused { 0 } else { 1 }
+  expect clash.tallies.certain?.patterns.size == if is_paused { 0 } else { 1 }
 }

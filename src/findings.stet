@@ -6,8 +6,9 @@ import ./clock { Instant, WallTime }
 import ./compare { Certainty }
 import ./irregular { Irregularity }
 import ./plan { Dependency, JobId, Plan, Resource }
-import ./sharing { Overload, Peak }
+import ./sharing { Holders, Overload, Peak }
 import ./sharing_truth
+import ./tallies { Tally }
 import ./timetable
 import ./truth { Subject }
 
@@ -187,8 +188,8 @@ pub proof fn a_paused_job_is_in_nobodys_way(schedule: Plan, id: JobId) {
       )
       and found.overloads.all(
         each => each.job != id
-          and not is_holder(id, each.certain)
-          and not is_holder(id, each.possible)
+          and not is_holder(id, each.tallies.certain)
+          and not is_holder(id, each.tallies.possible)
       )
   }
 
@@ -204,16 +205,18 @@ pub proof fn a_paused_job_is_in_nobodys_way(schedule: Plan, id: JobId) {
     }
 
     prove every each in found.overloads {
-      each.job != id and not is_holder(id, each.certain) and not is_holder(id, each.possible)
+      each.job != id
+        and not is_holder(id, each.tallies.certain)
+        and not is_holder(id, each.tallies.possible)
     } by {
-      a_tally_is_of_sharers(schedule, each.job, each.resource, :certain, each.certain, id)
-      a_tally_is_of_sharers(schedule, each.job, each.resource, :possible, each.possible, id)
+      a_tally_is_of_sharers(schedule, each.job, each.resource, :certain, each.tallies.certain, id)
+      a_tally_is_of_sharers(schedule, each.job, each.resource, :possible, each.tallies.possible, id)
     }
   }
 }
 
-spec fn is_holder(id: JobId, tally: sharing.Tally?) -> Bool {
-  tally is some(held) and held.holders.any(holder => holder.job == id)
+spec fn is_holder(id: JobId, tally: Tally<Holders>?) -> Bool {
+  tally is some(held) and held.detail.any(holder => holder.job == id)
 }
 
 // The sixth is to let a pause hide that another job has lost its data.

@@ -465,12 +465,12 @@ fn model(
   (tallies, runs.map(own => own.count(run => run.is_checked)), peaks)
 }
 
-fn tally_of(tally: clashes.Tally) -> ModelTally {
-  ModelTally { count: tally.count, first: tally.first.start, other_start: tally.first.other_start }
+fn tally_of(tally: Tally<clashes.OtherStart>) -> ModelTally {
+  ModelTally { count: tally.count, first: tally.first, other_start: tally.detail }
 }
 
-fn holding_of(tally: sharing.Tally) -> ModelTally {
-  held_by = tally.holders.flat_map(holder => List.filled(holder.runs, Int(holder.job)))
+fn holding_of(tally: Tally<Holders>) -> ModelTally {
+  held_by = tally.detail.flat_map(holder => List.filled(holder.runs, Int(holder.job)))
   ModelTally { count: tally.count, first: tally.first, held_by }
 }
 
@@ -497,15 +497,20 @@ fn tallies_of(found: Findings) -> Tallies {
     }
 
     key = "{Int(clash.job)} {Int(clash.other)} {cause}"
-    if clash.certain is some(tally) { entries.push(("{key} certain", tally_of(tally))) }
+    if clash.tallies.certain is some(tally) { entries.push(("{key} certain", tally_of(tally))) }
 
-    if clash.possible is some(tally) { entries.push(("{key} possible", tally_of(tally))) }
+    if clash.tallies.possible is some(tally) { entries.push(("{key} possible", tally_of(tally))) }
   }
 
   for overload in found.overloads {
     key = "{Int(overload.job)} {overload.resource} over {overload.limit}"
-    if overload.certain is some(tally) { entries.push(("{key} certain", holding_of(tally))) }
-    if overload.possible is some(tally) { entries.push(("{key} possible", holding_of(tally))) }
+    if overload.tallies.certain is some(tally) {
+      entries.push(("{key} certain", holding_of(tally)))
+    }
+
+    if overload.tallies.possible is some(tally) {
+      entries.push(("{key} possible", holding_of(tally)))
+    }
   }
 
   tallies = Map.of_pairs(entries)

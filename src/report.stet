@@ -1,16 +1,16 @@
 // Writes the findings for a person to read.
 import time
 import ./calendar
-import ./clashes { Clash, Tally }
-import ./clock { Instant, Zone }
-import ./compare { Certainty, Occurrence }
+import ./clashes { Clash, OtherStart }
+import ./clock { Zone }
 import ./findings { Findings }
 import ./irregular { Irregularity }
 import ./missing_days { MissingDay }
 import ./overview
 import ./patterns { Pattern }
-import ./plan { Durations, JobId, Plan }
-import ./sharing { Holder, Overload }
+import ./plan { Durations, Plan }
+import ./sharing { Holder, Holders, Overload }
+import ./tallies { Tallies, Tally }
 import ./wording
 
 pub fn write(schedule: Plan, found: Findings) -> Text {
@@ -74,41 +74,25 @@ fn describe_day(day: MissingDay) -> Text {
   }
 }
 
-fn describe_clash(schedule: Plan, clash: Clash) -> Text {
-  var text = "{headline(schedule, clash)}\n"
-  if clash.certain is some(tally) { text.add(describe_tally(schedule, clash, tally)) }
-  if clash.possible is some(tally) { text.add(describe_tally(schedule, clash, tally)) }
+// Writes a cause's headline, and its tallies below that. `zone` is that of the job whose runs they
+// count, and `explain` puts a tally's detail into a sentence.
+fn describe_cause<Detail>(
+  headline: Str,
+  zone: Zone,
+  tallies: Tallies<Detail>,
+  explain: fn(Tally<Detail>) -> Text,
+) -> Text {
+  var text = "{headline}\n"
+  if tallies.certain is some(tally) { text.add(describe_tally(tally, zone, explain(tally))) }
+  if tallies.possible is some(tally) { text.add(describe_tally(tally, zone, explain(tally))) }
   text
 }
 
-fn headline(schedule: Plan, clash: Clash) -> Text {
-  job = schedule.jobs[clash.job]
-  other = schedule.jobs[clash.other]
-  names = job.resources_clashing_with(other).map(resource => resource.name)
-  both_use = "both use {names.join(", ")}"
-  match clash.cause {
-    :overlaps_itself => "{job.name} starts while its previous run is still going"
-    :starts_together => "{job.name} and {other.name} start in the same minute, and {both_use}"
-    :starts_during => "{job.name} starts while {other.name} is running, and {both_use}"
-    :input_missing(within) =>
-      "{job.name} starts with no run of {other.name} in the last {wording.duration(within)}"
-    :input_unfinished => "{job.name} starts before {other.name} has finished"
-  }
-}
-
-fn describe_tally(schedule: Plan, clash: Clash, tally: Tally) -> Text {
-  zone = schedule.zone_of(clash.job)
-  count_line(tally.first.certainty, tally.count, tally.first.start, zone)
-    + "    {explain(schedule, clash, tally.first)}\n"
-    + only_lines(tally.patterns, zone.name)
-}
-
-fn count_line(certainty: Certainty, count: Int, first: Instant, zone: Zone) -> Text {
-  "  {certainty.name}: {count.with_noun("time")}, first on {wording.instant(first, zone)}\n"
-}
-
-fn only_lines(found: [Pattern], zone: Str) -> Text {
-  found.map(pattern => "    Only {describe_pattern(pattern, zone)}.\n").join("")
+fn describe_tally<Detail>(tally: Tally<Detail>, zone: Zone, explanation: Str) -> Text {
+  times = tally.count.with_noun("time")
+  "  {tally.certainty.name}: {times}, first on {wording.instant(tally.first, zone)}\n"
+    + "    {explanation}\n"
+    + tally.patterns.map(pattern => "    Only {describe_pattern(pattern, zone.name)}.\n").join("")
 }
 
 fn describe_pattern(pattern: Pattern, zone: Str) -> Text {
@@ -123,13 +107,36 @@ fn describe_pattern(pattern: Pattern, zone: Str) -> Text {
   }
 }
 
-// Says what the other job is doing at this occurrence.
-fn explain(schedule: Plan, clash: Clash, occurrence: Occurrence) -> Text {
+fn describe_clash(schedule: Plan, clash: Clash) -> Text {
+  describe_cause(
+    clash_headline(schedule, clash),
+    schedule.zone_of(clash.job),
+    clash.tallies,
+    tally => explain_other_run(schedule, clash, tally),
+  )
+}
+
+fn clash_headline(schedule: Plan, clash: Clash) -> Text {
+  job = schedule.jobs[clash.job]
+  other = schedule.jobs[clash.other]
+  names = job.resources_clashing_with(other).map(resource => resource.name)
+  both_use = "both use {names.join(", ")}"
+  match clash.cause {
+    :overlaps_itself => "{job.name} starts while its previous run is still going"
+    :starts_together => "{job.name} and {other.name} start in the same minute, and {both_use}"
+    :starts_during => "{job.name} starts while {other.name} is running, and {both_use}"
+    :input_missing(within) =>
+      "{job.name} starts with no run of {other.name} in the last {wording.duration(within)}"
+    :input_unfinished => "{job.name} starts before {other.name} has finished"
+  }
+}
+
+// Says what the other job is doing at the first occurrence.
+fn explain_other_run(schedule: Plan, clash: Clash, tally: Tally<OtherStart>) -> Text {
   other = schedule.jobs[clash.other]
   zone = schedule.zone_of(clash.other)
-  other_start =
-    occurrence.other_start else return "{other.name} doesn't start in the next 24 hours either."
-  elapsed = occurrence.start - other_start
+  other_start = tally.detail else return "{other.name} doesn't start in the next 24 hours either."
+  elapsed = tally.first - other_start
   when = match elapsed.sign() {
     -1 => "starts {wording.duration(-elapsed)} later"
     0 => "starts then too"
@@ -150,27 +157,21 @@ fn describe_durations(takes: Durations) -> Text {
 }
 
 fn describe_overload(schedule: Plan, overload: Overload) -> Text {
-  Overload { job, resource, limit, certain, possible } = overload
-  var text =
-    "{schedule.jobs[job].name} starts with {resource} over its limit of {limit.with_commas()}\n"
-  if certain is some(tally) { text.add(describe_holding(schedule, job, :certain, tally)) }
-  if possible is some(tally) { text.add(describe_holding(schedule, job, :possible, tally)) }
-  text
+  Overload { job, resource, limit, tallies } = overload
+  describe_cause(
+    "{schedule.jobs[job].name} starts with {resource} over its limit of {limit.with_commas()}",
+    schedule.zone_of(job),
+    tallies,
+    tally => explain_holders(schedule, tally),
+  )
 }
 
-fn describe_holding(
-  schedule: Plan,
-  job: JobId,
-  certainty: Certainty,
-  tally: sharing.Tally,
-) -> Text {
-  zone = schedule.zone_of(job)
-  runs = tally.holders.sum(holder => holder.runs).with_noun("run")
-  hold = if certainty is :certain { "hold" } else { "can hold" }
-  names = tally.holders.map(holder => describe_holder(schedule, holder))
-  count_line(certainty, tally.count, tally.first, zone)
-    + "    {runs} {hold} it then: {names.join(", ")}.\n"
-    + only_lines(tally.patterns, zone.name)
+// Says who holds places at the first occurrence.
+fn explain_holders(schedule: Plan, tally: Tally<Holders>) -> Text {
+  runs = tally.detail.sum(holder => holder.runs).with_noun("run")
+  hold = if tally.certainty is :certain { "hold" } else { "can hold" }
+  names = tally.detail.map(holder => describe_holder(schedule, holder))
+  "{runs} {hold} it then: {names.join(", ")}."
 }
 
 fn describe_holder(schedule: Plan, holder: Holder) -> Text {

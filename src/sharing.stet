@@ -5,20 +5,21 @@ part proofs/sharing
 import ./clock { Instant, Zone, minutes_per_day }
 import ./compare { Certainty }
 import ./occupancy { Counter, Occupancy }
-import ./patterns { Pattern }
+import ./patterns
 import ./plan { Durations, JobId, Limit, Minutes, Plan, ZoneId }
 import ./sharing_truth { is_sharing_run, is_whole_truth, places, places_of, shares }
+import ./tallies { Tallies, Tally }
 import ./timetable { Timetables, is_expansion }
 
 // The most places that are held as any of a resource's sharing runs in the year starts, with the
 // shortest durations and with the longest.
 pub data Peak { resource: Text, certain: Int, possible: Int }
 
-// All the runs of `job` that start with `resource` over its limit. It has at least one tally.
-pub data Overload { job: JobId, resource: Text, limit: Limit, certain: Tally?, possible: Tally? }
+// All the runs of `job` that start with `resource` over its limit.
+pub data Overload { job: JobId, resource: Text, limit: Limit, tallies: Tallies<Holders> }
 
-// `holders` are the jobs that hold places at the first occurrence, in the file's order.
-pub data Tally { count: Int, first: Instant, holders: List<Holder>, patterns: List<Pattern> }
+// The jobs that hold places in some minute, in the file's order.
+pub type Holders = List<Holder>
 
 pub data Holder { job: JobId, runs: Int }
 
@@ -58,7 +59,10 @@ pub fn find(schedule: Plan, timetables: Timetables) -> Usage {
     if schedule.limits.get(resource) is some(limit) { overloads.append(pool.overloads(limit)) }
   }
 
-  Usage { peaks, overloads: most_urgent_first(overloads, schedule) }
+  Usage {
+    peaks,
+    overloads: overloads.sorted_by(each => (each.tallies.urgency(), each.place_in(schedule))),
+  }
 }
 
 // How long a run is certain to hold its place, or how long it possibly does.
@@ -187,7 +191,12 @@ fn Pool.overloads(self, limit: Limit) -> List<Overload> {
     certain = @tally(id, limit, :certain, zones)
     possible = @tally(id, limit, :possible, zones)
     if certain is not none or possible is not none {
-      found.push(Overload { job: id, resource: @resource, limit, certain, possible })
+      found.push(Overload {
+        job: id,
+        resource: @resource,
+        limit,
+        tallies: Tallies { certain, possible },
+      })
     }
   }
 
@@ -241,7 +250,13 @@ fn Pool.starts_over(self, job: JobId, limit: Limit, certainty: Certainty) -> Lis
   over
 }
 
-fn Pool.tally(self, job: JobId, limit: Limit, certainty: Certainty, zones: [Zone]) -> Tally? {
+fn Pool.tally(
+  self,
+  job: JobId,
+  limit: Limit,
+  certainty: Certainty,
+  zones: [Zone],
+) -> Tally<Holders>? {
   proved require @is_ready(), @is_sharer(job), @has_limit(limit)
   claim sharing_truth.is_tally_of(@schedule, job, @resource, certainty, result)
 
@@ -253,14 +268,15 @@ fn Pool.tally(self, job: JobId, limit: Limit, certainty: Certainty, zones: [Zone
   )
   first = try starts.first()
   Tally {
+    certainty,
     count: starts.size,
     first,
-    holders: @holders(first, certainty),
+    detail: @holders(first, certainty),
     patterns: patterns.find(starts, @schedule.zone_of(job), :group(zones), @schedule.period),
   }
 }
 
-fn Pool.holders(self, now: Instant, certainty: Certainty) -> List<Holder> {
+fn Pool.holders(self, now: Instant, certainty: Certainty) -> Holders {
   proved require @is_ready(), is_counted(@schedule, now)
   claim sharing_truth.names_holders(@schedule, @resource, now, certainty, result)
 
@@ -300,16 +316,10 @@ fn Pool.held_by(self, job: JobId, now: Instant, certainty: Certainty) -> Size {
   going.size
 }
 
-// Those with a certain occurrence come first, and each group is in order of time. Ties go by the
-// file's order of jobs, and then by the job's order of resources.
-fn most_urgent_first(found: [Overload], schedule: Plan) -> List<Overload> {
-  claim is_permutation(result, found)
-
-  found.sorted_by(overload => {
-    leading = overload.certain else overload.possible else panic("an overload has a tally")
-    position = schedule.jobs[overload.job].resources.find_where(
-      each => each.name == overload.resource
-    ) else panic("the job shares the resource")
-    (overload.certain is none, leading.first, Int(overload.job), position)
-  })
+// Overloads that are equally urgent go by the file's order of jobs, and then by the job's order of
+// resources.
+fn Overload.place_in(self, schedule: Plan) -> (Int, Int) {
+  position = schedule.jobs[@job].resources.find_where(each => each.name == @resource)
+    else panic("the job shares the resource")
+  (Int(@job), position)
 }

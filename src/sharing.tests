@@ -1,4 +1,5 @@
 import ./helpers { plan_with }
+import ./patterns { Pattern }
 
 // Each resource with its certain and possible peaks.
 fn peaks(jobs: Str) -> List<(Text, Int, Int)> {
@@ -56,13 +57,14 @@ test "a clock change counts just if a job that shares the resource is in its zon
   third = each("shares db", "uses db", "shares ftp")
   expected: List<Pattern> = if third == "shares db" { [:near_clock_change] } else { [] }
   jobs = "resource db; limit 1; job a; {job}; job b; {job}; job c; at 0 0 1 8 *; in New_York; takes 1m; {third}"
-  expect overloads(jobs).map(each => each.certain?.patterns) == [some(expected), some(expected)]
+  expect overloads(jobs).map(each => each.tallies.certain?.patterns)
+    == [some(expected), some(expected)]
 }
 
 // The 4th in London is still the 3rd in New York, and London is 5h ahead on only some of the year.
 test "a month's end is read on the job's own clock, and no gap between zones is named" {
   jobs = "resource db; limit 1; job a; at 0 1 4 6 *; in London; takes 1m; shares db;"
     + "job b; at 0 20 3 6 *; in New_York; takes 1m; shares db"
-  expect overloads(jobs).map(each => each.certain?.patterns.size) == [0, 1]
-  expect overloads(jobs)[1].certain?.patterns == [:near_month_end]
+  expect overloads(jobs).map(each => each.tallies.certain?.patterns.size) == [0, 1]
+  expect overloads(jobs)[1].tallies.certain?.patterns == [:near_month_end]
 }

@@ -6,7 +6,8 @@ part proofs/sharing_truth
 import ./clock { Instant, minutes_per_day }
 import ./compare { Certainty }
 import ./plan { Job, JobId, Plan }
-import ./sharing { Holder, Overload, Peak, Tally }
+import ./sharing { Holder, Holders, Overload, Peak }
+import ./tallies { Tally }
 import ./truth
 
 pub spec fn shares(job: Job, resource: Str) -> Bool {
@@ -144,22 +145,23 @@ pub spec fn is_tally_of(
   id: JobId,
   resource: Str,
   certainty: Certainty,
-  tally: Tally?,
+  tally: Tally<Holders>?,
 ) -> Bool {
   starts = occurrences(schedule, id, resource, certainty)
   match tally {
     none => starts.size == 0
-    some(Tally { count, first, holders, .. }) => count == starts.size
-      and starts.first() == first
-      and names_holders(schedule, resource, first, certainty, holders)
+    some(found) => found.certainty == certainty
+      and found.count == starts.size
+      and starts.first() == found.first
+      and names_holders(schedule, resource, found.first, certainty, found.detail)
   }
 }
 
 pub spec fn is_exact(schedule: Plan, found: Overload) -> Bool {
   schedule.limits.get(found.resource) == found.limit
-    and (found.certain is not none or found.possible is not none)
-    and is_tally_of(schedule, found.job, found.resource, :certain, found.certain)
-    and is_tally_of(schedule, found.job, found.resource, :possible, found.possible)
+    and (found.tallies.certain is not none or found.tallies.possible is not none)
+    and is_tally_of(schedule, found.job, found.resource, :certain, found.tallies.certain)
+    and is_tally_of(schedule, found.job, found.resource, :possible, found.tallies.possible)
 }
 
 // Of the jobs and resources that are `covered`, `found` has each pair that's ever over the limit,

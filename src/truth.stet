@@ -1,9 +1,10 @@
 // Says which runs go wrong, straight from the plan and for all of time. Nothing here runs. The
 // claims in clashes.stet hold the findings to it, so it mustn't share their code or their margins.
-import ./clashes { Cause, Clash, Tally }
+import ./clashes { Cause, Clash, OtherStart }
 import ./clock { Instant, minutes_per_day }
 import ./compare { Certainty, Occurrence }
 import ./plan { JobId, Plan }
+import ./tallies { Tally }
 
 // What a clash is about: the runs of `job` that go wrong in one way because of `other`.
 pub data Subject { job: JobId, other: JobId, cause: Cause }
@@ -137,22 +138,26 @@ pub spec fn is_tally_of(
   schedule: Plan,
   subject: Subject,
   certainty: Certainty,
-  tally: Tally?,
+  tally: Tally<OtherStart>?,
 ) -> Bool {
   starts = occurrences(schedule, subject, certainty)
   match tally {
     none => starts.size == 0
-    some(Tally { count, first, .. }) => count == starts.size
-      and starts.first() == first.start
-      and first.certainty == certainty
-      and names_right_run(schedule, subject, first)
+    some(found) => found.certainty == certainty
+      and found.count == starts.size
+      and starts.first() == found.first
+      and names_right_run(schedule, subject, first_of(found))
   }
 }
 
+pub spec fn first_of(tally: Tally<OtherStart>) -> Occurrence {
+  Occurrence { start: tally.first, other_start: tally.detail, certainty: tally.certainty }
+}
+
 pub spec fn is_exact(schedule: Plan, clash: Clash) -> Bool {
-  (clash.certain is not none or clash.possible is not none)
-    and is_tally_of(schedule, subject_of(clash), :certain, clash.certain)
-    and is_tally_of(schedule, subject_of(clash), :possible, clash.possible)
+  (clash.tallies.certain is not none or clash.tallies.possible is not none)
+    and is_tally_of(schedule, subject_of(clash), :certain, clash.tallies.certain)
+    and is_tally_of(schedule, subject_of(clash), :possible, clash.tallies.possible)
 }
 
 // Of the subjects that are `covered`, `found` has each one that ever goes wrong, once and exactly.

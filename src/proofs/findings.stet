@@ -7,10 +7,10 @@ proof fn a_clash_is_of_real_runs(schedule: Plan, clash: Clash, paused: JobId) {
   require Int(paused) < schedule.jobs.size, schedule.jobs[paused].is_paused
   claim clash.job != paused and (clash.other != paused or clash.cause is :input_missing(_))
 
-  if clash.certain is some(tally) {
-    prove truth.starts_at(schedule, clash.job, tally.first.start)
-  } else if clash.possible is some(tally) {
-    prove truth.starts_at(schedule, clash.job, tally.first.start)
+  if clash.tallies.certain is some(tally) {
+    prove truth.starts_at(schedule, clash.job, tally.first)
+  } else if clash.tallies.possible is some(tally) {
+    prove truth.starts_at(schedule, clash.job, tally.first)
   }
 }
 
@@ -19,7 +19,7 @@ proof fn a_tally_is_of_sharers(
   job: JobId,
   resource: Str,
   certainty: Certainty,
-  tally: sharing.Tally?,
+  tally: Tally<Holders>?,
   paused: JobId,
 ) {
   require sharing_truth.is_tally_of(schedule, job, resource, certainty, tally)
