@@ -1,25 +1,25 @@
 // These tests run the real main on a simulated machine.
 import server/scenarios { CommandResult, run_command, start_command, write_file }
-import ./helpers { schedule_with }
+import ./helpers { file_of, london_section, new_york_section, schedule_with }
 
 fn with_tool(scene: fn()) { scenarios.run(main, autostart: false, scene) }
 
 // Runs the tool on a whole file, in which a semicolon stands for a line break.
 fn check(plan: Str) -> CommandResult {
-  write_file("plan.jobs", plan.replace(";", "\n"))
+  write_file("plan.jobs", file_of(plan))
   run_command("plan.jobs")
 }
 
 // Expects the report on these jobs to end with `findings`.
 fn expect_findings(jobs: Str, findings: Str) {
-  outcome = run_command("-", input: schedule_with(jobs))
+  outcome = run_command("-", input: file_of(schedule_with(jobs)))
   expect outcome.exit_code == 1 and outcome.stderr == ""
   expect outcome.stdout.last_bytes(findings.size + 3) == "\n\n{findings}\n"
 }
 
 test "a schedule with nothing wrong exits with 0" with scenarios {
   with_tool(() => {
-    write_file("jobs.txt", schedule_with("job a; at @daily; in London; takes 1h"))
+    write_file("jobs.txt", file_of(schedule_with("job a; at @daily; in London; takes 1h")))
     expect run_command("jobs.txt") == CommandResult {
       stdout: "Checked 1 job from 2027-01-01 to 2027-12-31: no findings.\n\nJob  Zone    Runs\na    London   365\n",
     }
@@ -419,17 +419,14 @@ test "points out what looks like a slip in the file" with scenarios {
     Note: b is the only job that uses legder.
     """
   with_tool(() => {
-    expect run_command("-", input: input).stdout.contains("\n\n{expected}\n\n")
+    expect run_command("-", input: file_of(input)).stdout.contains("\n\n{expected}\n\n")
   })
 }
 
 test "a zone that seems to lack a change gets a note, which isn't a finding" with scenarios {
   plan = """
     year from 2027-04-01
-    zone London
-      offset +00:00
-      change 2027-03-28 01:00 to +01:00
-      change 2027-10-31 02:00 to +00:00
+    {london_section}
     job backup; at 30 1 * mar *; in London; takes 20m
     """
   report = """
@@ -451,10 +448,7 @@ test "notes about zones come first, in the file's order, even for zones with no 
       offset -03:30
       change 2027-03-14 02:00 to -02:30
       change 2027-11-07 02:00 to -03:30
-    zone London
-      offset +00:00
-      change 2027-03-28 01:00 to +01:00
-      change 2027-10-31 02:00 to +00:00
+    {london_section}
       change 2028-03-26 01:00 to +01:00
     zone Paris
       offset +01:00
@@ -685,8 +679,8 @@ test "a limit on a resource that no job shares is refused" with scenarios {
 test "reports in three zones can meet over a limit" with scenarios {
   plan = """
     year 2027
-    zone London; offset +00:00; change 2027-03-28 01:00 to +01:00; change 2027-10-31 02:00 to +00:00
-    zone New_York; offset -05:00; change 2027-03-14 02:00 to -04:00; change 2027-11-07 02:00 to -05:00
+    {london_section}
+    {new_york_section}
     zone Sydney; offset +11:00; change 2027-04-04 03:00 to +10:00; change 2027-10-03 02:00 to +11:00
     job uk-report; at 0 6 * * mon-fri; in London; takes 5m to 10m; shares warehouse
     job us-report; at 0 1 * * mon-fri; in New_York; takes 5m to 15m; shares warehouse
@@ -813,7 +807,7 @@ test "a job's own runs hold places, as do those from the year before" with scena
 test "says when a limit is only passed at a clock change or a month end" with scenarios {
   plan = """
     year 2027
-    zone London; offset +00:00; change 2027-03-28 01:00 to +01:00; change 2027-10-31 02:00 to +00:00
+    {london_section}
     resource db; limit 1
     resource ledger; limit 1
     job backup; at 30 1 * * *; in London; takes 20m; shares db; if-skipped late; if-repeated once
@@ -886,7 +880,7 @@ test "runs over a limit come before early starts" with scenarios {
 test "a paused job keeps its row, and isn't counted or checked" with scenarios {
   plan = """
     year 2027
-    zone London; offset +00:00; change 2027-03-28 01:00 to +01:00; change 2027-10-31 02:00 to +00:00
+    {london_section}
     job export; at 0 9 * * *; in London; takes 10m
     job old-report; paused  # off since the audit
     at 30 1 28,31 * *; in London; takes 5d; after export within 1h
@@ -957,7 +951,7 @@ test "a paused job has no part in the peaks or their order, and its resource's s
 test "a paused job holds no place, and its zone's clock changes don't count" with scenarios {
   plan = """
     year 2027
-    zone London; offset +00:00; change 2027-03-28 01:00 to +01:00; change 2027-10-31 02:00 to +00:00
+    {london_section}
     resource db; limit 1
     job audit; at 0 12 28 3 *; in UTC; takes 1h; shares db
     job count; at 30 12 28 3 *; in UTC; takes 10m; shares db
@@ -1017,11 +1011,17 @@ test "pausing a job gives the report that deleting it would, apart from its row"
   with_tool(() => {
     with_paused = run_command(
       "-",
-      input: schedule_with(
-        "resource db; limit 1;" + others[..position].join("") + paused + others[position..].join("")
+      input: file_of(
+        schedule_with(
+          "resource db; limit 1;"
+            + others[..position].join("")
+            + paused
+            + others[position..].join("")
+        )
       ),
     )
-    without = run_command("-", input: schedule_with("resource db; limit 1;" + others.join("")))
+    without =
+      run_command("-", input: file_of(schedule_with("resource db; limit 1;" + others.join(""))))
     var lines = words_by_line(with_paused.stdout)
     expect lines.remove(3 + position) == "old New_York paused"
     expect lines == words_by_line(without.stdout)
@@ -1049,7 +1049,7 @@ test "a job that comes after a paused one never has its data" with scenarios {
 test "a paused input keeps its row beside the finding that names it" with scenarios {
   plan = """
     year 2027
-    zone London; offset +00:00; change 2027-03-28 01:00 to +01:00; change 2027-10-31 02:00 to +00:00
+    {london_section}
     job export; at 0 1 * * *; in London; takes 1h; paused
     job report; at 0 9 * jul mon; in UTC; takes 1h; after export within 12h
     """
@@ -1114,7 +1114,7 @@ test "input that can't be used exits with 2" with scenarios {
 
 test "a reader that goes away ends the tool with 141" with scenarios {
   with_tool(() => {
-    write_file("jobs.txt", schedule_with("job a; at @daily; in London; takes 1h"))
+    write_file("jobs.txt", file_of(schedule_with("job a; at @daily; in London; takes 1h")))
     process = start_command("jobs.txt")
     process.close_output()
     expect process.wait_for_exit(1m) == 141

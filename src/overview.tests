@@ -2,9 +2,12 @@ import ./helpers { at, plan_with, plan_with_change_at_edge }
 import ./irregular
 import ./clock
 
+fn one_run_each(schedule: Plan) -> SideTable<JobId, Int> {
+  SideTable<JobId, Int>.filled_by(schedule.jobs, _ => 1)
+}
+
 fn says_no_change(schedule: Plan) -> Bool {
-  write(schedule, SideTable<JobId, Int>.filled_by(schedule.jobs, _ => 1), [])
-    .contains("none of Z's clock changes is in this year")
+  write(schedule, one_run_each(schedule), []).contains("none of Z's clock changes is in this year")
 }
 
 test "a change that skips the year's last hour is in the year" {
@@ -22,7 +25,7 @@ test "a change is in the year just if it skips or repeats one of the year's hour
 
 fn doubts_with(zone: Str) -> List<Text> {
   schedule = plan_with("zone Z; {zone}; job a; at @daily; in UTC; takes 1m")
-  doubts(schedule, SideTable<JobId, Int>.filled_by(schedule.jobs, _ => 1))
+  doubts(schedule, one_run_each(schedule))
 }
 
 test "a zone that ends the year as it began isn't pointed out, whatever came between" {
@@ -66,6 +69,6 @@ test "a resource's users are the jobs that use it and those that share it" {
   job = "at @daily; in UTC; takes 1m"
   schedule =
     plan_with("job a; {job}; shares tape db ftp; uses disk; job b; {job}; uses db; shares ftp")
-  expect doubts(schedule, SideTable<JobId, Int>.filled_by(schedule.jobs, _ => 1))
+  expect doubts(schedule, one_run_each(schedule))
     == ["a is the only job that uses tape", "a is the only job that uses disk"]
 }

@@ -1,4 +1,4 @@
-import ./helpers { date, london }
+import ./helpers { date, file_of, london }
 
 const sample: Str = """
   year 2027  # a comment
@@ -139,10 +139,10 @@ test "a limit is a whole number from 1 to 1000" {
   expect parse_after_job("resource db; limit {bad}") fails Mistake { line_number: some(9), reason }
 }
 
-// The section begins on line 8, and a semicolon stands for a line break.
+// The section begins on line 8.
 fn parse_after_job(section: Str) -> Plan {
   job = "job a; at @daily; in UTC; takes 1m; shares db ftp; uses tape"
-  parse("year 2027; {job}; {section}".replace(";", "\n"))
+  parse(file_of("year 2027; {job}; {section}"))
 }
 
 test "a job can come after one that's further down, but only once" {
