@@ -2,66 +2,84 @@
 import server/scenarios { CommandResult, run_command, start_command, write_file }
 import ./helpers { file_of, london_section, new_york_section, schedule_with }
 
-fn with_tool(scene: fn()) { scenarios.run(main, autostart: false, scene) }
+// Runs the tool on a file with these lines, which semicolons can separate. It's only the tests of
+// how input and output are reached that need to run it in another way.
+pub fn check(plan: Str) -> CommandResult {
+  var outcome = CommandResult {}
+  with_tool(() => {
+    write_file("plan.jobs", file_of(plan))
+    outcome = run_command("plan.jobs")
+  })
 
-// Runs the tool on a whole file, in which a semicolon stands for a line break.
-fn check(plan: Str) -> CommandResult {
-  write_file("plan.jobs", file_of(plan))
-  run_command("plan.jobs")
+  outcome
 }
 
-// Expects the report on these jobs to end with `findings`.
-fn expect_findings(jobs: Str, findings: Str) {
-  outcome = run_command("-", input: file_of(schedule_with(jobs)))
+fn with_tool(scene: fn()) { scenarios.run(main, autostart: false, scene) }
+
+// Expects this whole report, and the exit code for no findings.
+pub fn expect_clean(plan: Str, report: Str) {
+  expect check(plan) == CommandResult { exit_code: 0, stdout: "{report}\n" }
+}
+
+// Expects this whole report, and the exit code for some findings.
+pub fn expect_findings(plan: Str, report: Str) {
+  expect check(plan) == CommandResult { exit_code: 1, stdout: "{report}\n" }
+}
+
+// Expects the report to end with these findings.
+pub fn expect_last_findings(plan: Str, findings: Str) {
+  outcome = check(plan)
   expect outcome.exit_code == 1 and outcome.stderr == ""
   expect outcome.stdout.last_bytes(findings.size + 3) == "\n\n{findings}\n"
 }
 
+pub fn expect_refusal(plan: Str, line_number: Int, reason: Str) {
+  expect check(plan)
+    == CommandResult { exit_code: 2, stderr: "collide: plan.jobs:{line_number}: {reason}\n" }
+}
+
 test "a schedule with nothing wrong exits with 0" with scenarios {
-  with_tool(() => {
-    write_file("jobs.txt", file_of(schedule_with("job a; at @daily; in London; takes 1h")))
-    expect run_command("jobs.txt") == CommandResult {
-      stdout: "Checked 1 job from 2027-01-01 to 2027-12-31: no findings.\n\nJob  Zone    Runs\na    London   365\n",
-    }
-  })
+  expect_clean(
+    schedule_with("job a; at @daily; in London; takes 1h"),
+    "Checked 1 job from 2027-01-01 to 2027-12-31: no findings.\n\nJob  Zone    Runs\na    London   365",
+  )
 }
 
 // c is due on 30 April, which is a fifth Friday, so it doesn't miss that month's 31st.
 test "reports what happens to skipped and repeated runs" with scenarios {
-  with_tool(
-    () => expect_findings(
-      "job a; at 30 1 * * *; in London; takes 5m;"
-        + "job b; at 45 1 * * *; in London; takes 5m; if-skipped late; if-repeated once;"
-        + "job c; at 0 9 31 * fri#5; in UTC; takes 5m",
-      """
-        SKIPPED AND REPEATED RUNS
+  jobs = """
+    job a; at 30 1 * * *; in London; takes 5m
+    job b; at 45 1 * * *; in London; takes 5m; if-skipped late; if-repeated once
+    job c; at 0 9 31 * fri#5; in UTC; takes 5m
+    """
+  findings = """
+    SKIPPED AND REPEATED RUNS
 
-        a is due at a time that the clocks skip
-          certain: 1 time, first on Sun 2027-03-28 01:30 London
-            That run never starts.
+    a is due at a time that the clocks skip
+      certain: 1 time, first on Sun 2027-03-28 01:30 London
+        That run never starts.
 
-        a is due at a time that the clocks repeat
-          certain: 1 time, first on Sun 2027-10-31 01:30 London
-            That run starts each time.
+    a is due at a time that the clocks repeat
+      certain: 1 time, first on Sun 2027-10-31 01:30 London
+        That run starts each time.
 
-        b is due at a time that the clocks skip
-          certain: 1 time, first on Sun 2027-03-28 01:45 London
-            That run starts late, at 02:00.
+    b is due at a time that the clocks skip
+      certain: 1 time, first on Sun 2027-03-28 01:45 London
+        That run starts late, at 02:00.
 
-        b is due at a time that the clocks repeat
-          certain: 1 time, first on Sun 2027-10-31 01:45 London
-            That run starts only the first time.
+    b is due at a time that the clocks repeat
+      certain: 1 time, first on Sun 2027-10-31 01:45 London
+        That run starts only the first time.
 
-        c is due on day 31, which some months lack
-          certain: 4 times, first in February 2027
-            That run never starts.
+    c is due on day 31, which some months lack
+      certain: 4 times, first in February 2027
+        That run never starts.
 
-        c is due on the fifth Friday, which some months lack
-          certain: 7 times, first in February 2027
-            That run never starts.
-        """,
-    )
-  )
+    c is due on the fifth Friday, which some months lack
+      certain: 7 times, first in February 2027
+        That run never starts.
+    """
+  expect_last_findings(schedule_with(jobs), findings)
 }
 
 test "a job that's due at every month's end has no findings" with scenarios {
@@ -79,7 +97,7 @@ test "a job that's due at every month's end has no findings" with scenarios {
     sweep  UTC     41
     even   UTC    179
     """
-  with_tool(() => { expect check(plan) == CommandResult { stdout: "{report}\n" } })
+  expect_clean(plan, report)
 }
 
 test "only the months on whose last day a job isn't due are reported" with scenarios {
@@ -133,9 +151,7 @@ test "only the months on whose last day a job isn't due are reported" with scena
       certain: 7 times, first in February 2027
         That run never starts.
     """
-  with_tool(() => {
-    expect check(plan) == CommandResult { exit_code: 1, stdout: "{report}\n" }
-  })
+  expect_findings(plan, report)
 }
 
 test "the 28th isn't the last day of a leap year's February" with scenarios {
@@ -163,9 +179,7 @@ test "the 28th isn't the last day of a leap year's February" with scenarios {
       certain: 1 time, first in February 2028
         That run never starts.
     """
-  with_tool(() => {
-    expect check(plan) == CommandResult { exit_code: 1, stdout: "{report}\n" }
-  })
+  expect_findings(plan, report)
 }
 
 // September 2028's last Sunday is the 24th.
@@ -196,23 +210,19 @@ test "a last-Sunday job is told of the month that it loses, and no other" with s
       certain: 1 time, first in September 2028
         That run never starts.
     """
-  with_tool(() => {
-    expect check(plan) == CommandResult { exit_code: 1, stdout: "{report}\n" }
-  })
+  expect_findings(plan, report)
 }
 
 // In a long month, these are the last Sunday and the last Monday. In 2028, September's last Sunday
 // and April's last Monday are on the 24th.
 test "a monthly job's lost run is reported even if L would have given it" with scenarios {
   (fields, first) = each(("25-30,L * */7", "September"), ("*/31,25-31 * monL", "April"))
-  with_tool(() => {
-    outcome = check("year 2028; job backup; at 0 9 {fields}; in UTC; takes 1h")
-    expect outcome.exit_code == 1
-    expect outcome.stdout.ends_with(
-      "backup is due on day 31, which some months lack\n  certain: 1 time, first in {first} 2028\n"
-        + "    That run never starts.\n"
-    )
-  })
+  findings = """
+    backup is due on day 31, which some months lack
+      certain: 1 time, first in {first} 2028
+        That run never starts.
+    """
+  expect_last_findings("year 2028; job backup; at 0 9 {fields}; in UTC; takes 1h", findings)
 }
 
 test "jobs that go by weekdays and lose no run have no findings" with scenarios {
@@ -234,20 +244,17 @@ test "jobs that go by weekdays and lose no run have no findings" with scenarios 
     summer        UTC      8
     first-friday  UTC      1
     """
-  with_tool(() => { expect check(plan) == CommandResult { stdout: "{report}\n" } })
+  expect_clean(plan, report)
 }
 
 test "a step from the 1st loses its run if the next month isn't one of the job's" with scenarios {
-  with_tool(
-    () => expect_findings(
-      "job quarterly; at 0 9 {each("1,31", "1-31/30")} 3,6,9,12 *; in UTC; takes 1h",
-      """
-        quarterly is due on day 31, which some months lack
-          certain: 2 times, first in June 2027
-            That run never starts.
-        """,
-    )
-  )
+  jobs = "job quarterly; at 0 9 {each("1,31", "1-31/30")} 3,6,9,12 *; in UTC; takes 1h"
+  findings = """
+    quarterly is due on day 31, which some months lack
+      certain: 2 times, first in June 2027
+        That run never starts.
+    """
+  expect_last_findings(schedule_with(jobs), findings)
 }
 
 test "a step from the 1st loses nothing before another of its months, and nor does 1-31"
@@ -284,82 +291,75 @@ test "a step from the 1st loses nothing before another of its months, and nor do
       certain: 1 time, first in June 2026
         That run never starts.
     """
-  with_tool(() => {
-    expect check(plan) == CommandResult { exit_code: 1, stdout: "{report}\n" }
-  })
+  expect_findings(plan, report)
 }
 
 test "reports each kind of overlap" with scenarios {
-  with_tool(
-    () => expect_findings(
-      "job a; at 0 3 * * *; in UTC; takes 1h to 2h; uses db disk;"
-        + "job b; at 30 4 * * *; in London; takes 5m; uses disk db tape;"
-        + "job c; at 0 22 * * sun; in New_York; takes 1m; uses disk;"
-        + "job d; at @hourly; in UTC; takes 30m to 90m",
-      """
-        OVERLAPS
+  jobs = """
+    job a; at 0 3 * * *; in UTC; takes 1h to 2h; uses db disk
+    job b; at 30 4 * * *; in London; takes 5m; uses disk db tape
+    job c; at 0 22 * * sun; in New_York; takes 1m; uses disk
+    job d; at @hourly; in UTC; takes 30m to 90m
+    """
+  findings = """
+    OVERLAPS
 
-        a and c start in the same minute, and both use disk
-          certain: 18 times, first on Mon 2027-01-04 03:00 UTC
-            c starts then too, at 22:00 New_York, and takes 1m.
-            Only while UTC is 5h ahead of New_York.
+    a and c start in the same minute, and both use disk
+      certain: 18 times, first on Mon 2027-01-04 03:00 UTC
+        c starts then too, at 22:00 New_York, and takes 1m.
+        Only while UTC is 5h ahead of New_York.
 
-        b starts while a is running, and both use disk, db
-          certain: 217 times, first on Sun 2027-03-28 04:30 London (03:30 UTC)
-            a started 30m earlier, at 03:00 UTC, and takes 1h to 2h.
-            Only while London is 1h ahead of UTC.
-          possible: 148 times, first on Fri 2027-01-01 04:30 London (04:30 UTC)
-            a started 1h30m earlier, at 03:00 UTC, and takes 1h to 2h.
-            Only while London has the same time as UTC.
+    b starts while a is running, and both use disk, db
+      certain: 217 times, first on Sun 2027-03-28 04:30 London (03:30 UTC)
+        a started 30m earlier, at 03:00 UTC, and takes 1h to 2h.
+        Only while London is 1h ahead of UTC.
+      possible: 148 times, first on Fri 2027-01-01 04:30 London (04:30 UTC)
+        a started 1h30m earlier, at 03:00 UTC, and takes 1h to 2h.
+        Only while London has the same time as UTC.
 
-        d starts while its previous run is still going
-          possible: 8,760 times, first on Fri 2027-01-01 00:00 UTC
-            d started 1h earlier, at 23:00 UTC, and takes 30m to 1h30m.
-        """,
-    )
-  )
+    d starts while its previous run is still going
+      possible: 8,760 times, first on Fri 2027-01-01 00:00 UTC
+        d started 1h earlier, at 23:00 UTC, and takes 30m to 1h30m.
+    """
+  expect_last_findings(schedule_with(jobs), findings)
 }
 
 // bill has 366 runs, since 01:00 comes twice in New York on Sunday 7 November.
 test "reports each kind of early start" with scenarios {
-  with_tool(
-    () => expect_findings(
-      "job load; at 30 5 * * *; in London; takes 20m to 45m;"
-        + "job rates; at 0 0 * * mon-sat; in UTC; takes 1m;"
-        + "job bill; at 0 1 * * *; in New_York; takes 5m; after load within 6h; after rates within 6h",
-      """
-        STARTS BEFORE THE DATA IS READY
+  jobs = """
+    job load; at 30 5 * * *; in London; takes 20m to 45m
+    job rates; at 0 0 * * mon-sat; in UTC; takes 1m
+    job bill; at 0 1 * * *; in New_York; takes 5m; after load within 6h; after rates within 6h
+    """
+  findings = """
+    STARTS BEFORE THE DATA IS READY
 
-        bill starts with no run of rates in the last 6h
-          certain: 53 times, first on Sun 2027-01-03 01:00 New_York (06:00 UTC)
-            rates starts 18h later, at 00:00 UTC, and takes 1m.
+    bill starts with no run of rates in the last 6h
+      certain: 53 times, first on Sun 2027-01-03 01:00 New_York (06:00 UTC)
+        rates starts 18h later, at 00:00 UTC, and takes 1m.
 
-        bill starts with no run of load in the last 6h
-          certain: 21 times, first on Mon 2027-03-15 01:00 New_York (05:00 UTC)
-            load starts 30m later, at 05:30 London, and takes 20m to 45m.
-            Only while New_York is 4h behind London.
+    bill starts with no run of load in the last 6h
+      certain: 21 times, first on Mon 2027-03-15 01:00 New_York (05:00 UTC)
+        load starts 30m later, at 05:30 London, and takes 20m to 45m.
+        Only while New_York is 4h behind London.
 
-        bill starts before load has finished
-          possible: 345 times, first on Fri 2027-01-01 01:00 New_York (06:00 UTC)
-            load started 30m earlier, at 05:30 London, and takes 20m to 45m.
-            Only while New_York is 5h behind London.
-        """,
-    )
-  )
+    bill starts before load has finished
+      possible: 345 times, first on Fri 2027-01-01 01:00 New_York (06:00 UTC)
+        load started 30m earlier, at 05:30 London, and takes 20m to 45m.
+        Only while New_York is 5h behind London.
+    """
+  expect_last_findings(schedule_with(jobs), findings)
 }
 
 test "says when a cause only comes with a clock change" with scenarios {
-  with_tool(
-    () => expect_findings(
-      "job a; at 30 1 * * *; in New_York; takes 1h to 90m; job b; at 0 3 * * *; in New_York; takes 1m; after a within 6h",
-      """
-        b starts before a has finished
-          certain: 1 time, first on Sun 2027-03-14 03:00 New_York (07:00 UTC)
-            a started 30m earlier, at 01:30 New_York, and takes 1h to 1h30m.
-            Only within a day of a clock change.
-        """,
-    )
-  )
+  jobs = "job a; at 30 1 * * *; in New_York; takes 1h to 90m; job b; at 0 3 * * *; in New_York; takes 1m; after a within 6h"
+  findings = """
+    b starts before a has finished
+      certain: 1 time, first on Sun 2027-03-14 03:00 New_York (07:00 UTC)
+        a started 30m earlier, at 01:30 New_York, and takes 1h to 1h30m.
+        Only within a day of a clock change.
+    """
+  expect_last_findings(schedule_with(jobs), findings)
 }
 
 // load's date is three days after bill's, though it starts less than a day later.
@@ -369,19 +369,18 @@ test "an input's next run is named even if it's in the next year and far to the 
     (30, "load starts 1d later, at 00:30 Kiritimati, and takes 1m."),
     (31, "load doesn't start in the next 24 hours either."),
   )
-  with_tool(
-    () => expect_findings(
-      "zone Samoa; offset -11:00; zone Kiritimati; offset +14:00;"
-        + "job bill; at 30 23 31 12 *; in Samoa; takes 1m; after load within 1h;"
-        + "job load; at {minute} 0 3 1 *; in Kiritimati; takes 1m",
-      """
-        bill starts with no run of load in the last 1h
-          certain: 1 time, first on Fri 2027-12-31 23:30 Samoa (Sat 2028-01-01 10:30 UTC)
-            {explanation}
-            Only within 3 days of a month's end.
-        """,
-    )
-  )
+  jobs = """
+    zone Samoa; offset -11:00; zone Kiritimati; offset +14:00
+    job bill; at 30 23 31 12 *; in Samoa; takes 1m; after load within 1h
+    job load; at {minute} 0 3 1 *; in Kiritimati; takes 1m
+    """
+  findings = """
+    bill starts with no run of load in the last 1h
+      certain: 1 time, first on Fri 2027-12-31 23:30 Samoa (Sat 2028-01-01 10:30 UTC)
+        {explanation}
+        Only within 3 days of a month's end.
+    """
+  expect_last_findings(schedule_with(jobs), findings)
 }
 
 const example: [u8] = embed "../examples/retailer.jobs"
@@ -393,17 +392,14 @@ test "the example's report ends as README.md shows" with scenarios {
         sales-export starts then too, at 09:00 London, and takes 20m to 45m.
         Only while New_York is 4h behind London.
     """
-  with_tool(() => {
-    write_file("retailer.jobs", example)
-    outcome = run_command("retailer.jobs")
-    expect outcome.exit_code == 1 and outcome.stderr == ""
-    expect outcome.stdout.starts_with("Checked 5 jobs from 2027-01-01 to 2027-12-31: 5 findings.")
-    expect outcome.stdout.ends_with("\n\n{ending}\n")
-  })
+  outcome = check(example.utf8() else panic("it's text"))
+  expect outcome.exit_code == 1 and outcome.stderr == ""
+  expect outcome.stdout.starts_with("Checked 5 jobs from 2027-01-01 to 2027-12-31: 5 findings.")
+  expect outcome.stdout.ends_with("\n\n{ending}\n")
 }
 
 test "points out what looks like a slip in the file" with scenarios {
-  input = schedule_with(
+  plan = schedule_with(
     "zone Paris; offset +01:00; change 2026-03-29 02:00 to +02:00; zone Tokyo; offset +09:00;"
       + "job a; at 0 0 30 2 *; in Paris; takes 1m; uses db ledger;"
       + "job b; at @hourly; in Tokyo; takes 1m; uses db legder"
@@ -418,9 +414,7 @@ test "points out what looks like a slip in the file" with scenarios {
     Note: a is the only job that uses ledger.
     Note: b is the only job that uses legder.
     """
-  with_tool(() => {
-    expect run_command("-", input: file_of(input)).stdout.contains("\n\n{expected}\n\n")
-  })
+  expect check(plan).stdout.contains("\n\n{expected}\n\n")
 }
 
 test "a zone that seems to lack a change gets a note, which isn't a finding" with scenarios {
@@ -437,7 +431,7 @@ test "a zone that seems to lack a change gets a note, which isn't a finding" wit
 
     Note: London starts the year at +01:00 and ends it at +00:00, so a clock change may be missing.
     """
-  with_tool(() => { expect check(plan) == CommandResult { stdout: "{report}\n" } })
+  expect_clean(plan, report)
 }
 
 test "notes about zones come first, in the file's order, even for zones with no jobs"
@@ -475,9 +469,7 @@ test "notes about zones come first, in the file's order, even for zones with no 
       certain: 1 time, first on Sun 2028-03-26 01:30 London
         That run never starts.
     """
-  with_tool(() => {
-    expect check(plan) == CommandResult { exit_code: 1, stdout: "{report}\n" }
-  })
+  expect_findings(plan, report)
 }
 
 test "a zone's first and last minutes are read on its own calendar" with scenarios {
@@ -503,7 +495,7 @@ test "a zone's first and last minutes are read on its own calendar" with scenari
     Note: Late starts the year at +03:00 and ends it at +02:00, so a clock change may be missing.
     Note: none of Next's clock changes is in this year.
     """
-  with_tool(() => { expect check(plan) == CommandResult { stdout: "{report}\n" } })
+  expect_clean(plan, report)
 }
 
 test "a step can be 60 minutes or 24 hours, and no more" with scenarios {
@@ -527,42 +519,35 @@ test "a step can be 60 minutes or 24 hours, and no more" with scenarios {
       certain: 365 times, first on Fri 2027-01-01 00:15 UTC
         poll started 15m earlier, at 00:00 UTC, and takes 20m.
     """
-  with_tool(() => {
-    expect check(plan) == CommandResult { exit_code: 1, stdout: "{report}\n" }
-    expect check("year 2027; job poll; at */61 * * * *; in UTC; takes 5m") == CommandResult {
-      exit_code: 2,
-      stderr: "collide: plan.jobs:3: the step in '*/61' has to be 1 to 60\n",
-    }
-  })
+  expect_findings(plan, report)
+  expect_refusal(
+    "year 2027; job poll; at */61 * * * *; in UTC; takes 5m",
+    3,
+    "the step in '*/61' has to be 1 to 60",
+  )
 }
 
 test "an overlap names just the resources that clash, in the first job's order" with scenarios {
-  with_tool(
-    () => expect_findings(
-      "job a; at 0 6 * * *; in UTC; takes 20m; shares db ftp; uses printer;"
-        + "job b; at 0,10 6 * * *; in UTC; takes 1m; shares printer db; uses ftp",
-      """
-        a and b start in the same minute, and both use ftp, printer
-          certain: 365 times, first on Fri 2027-01-01 06:00 UTC
-            b starts then too, at 06:00 UTC, and takes 1m.
+  jobs = """
+    job a; at 0 6 * * *; in UTC; takes 20m; shares db ftp; uses printer
+    job b; at 0,10 6 * * *; in UTC; takes 1m; shares printer db; uses ftp
+    """
+  findings = """
+    a and b start in the same minute, and both use ftp, printer
+      certain: 365 times, first on Fri 2027-01-01 06:00 UTC
+        b starts then too, at 06:00 UTC, and takes 1m.
 
-        b starts while a is running, and both use printer, ftp
-          certain: 365 times, first on Fri 2027-01-01 06:10 UTC
-            a started 10m earlier, at 06:00 UTC, and takes 20m.
-        """,
-    )
-  )
+    b starts while a is running, and both use printer, ftp
+      certain: 365 times, first on Fri 2027-01-01 06:10 UTC
+        a started 10m earlier, at 06:00 UTC, and takes 20m.
+    """
+  expect_last_findings(schedule_with(jobs), findings)
 }
 
 test "a job that both uses and shares a resource is refused" with scenarios {
   plan =
     "year 2027; job load; at 0 5 * * *; in UTC; takes 30m; shares ftp warehouse; uses WAREHOUSE"
-  with_tool(() => {
-    expect check(plan) == CommandResult {
-      exit_code: 2,
-      stderr: "collide: plan.jobs:7: a job can't both use and share warehouse\n",
-    }
-  })
+  expect_refusal(plan, 7, "a job can't both use and share warehouse")
 }
 
 test "a setting on a line of resources is refused, with where it belongs" with scenarios {
@@ -577,30 +562,24 @@ test "a setting on a line of resources is refused, with where it belongs" with s
     ),
   )
   job = "at 0 9 * * *; in UTC; takes 1h"
-  with_tool(() => {
-    expect check("year 2027; job a; {job}; {line}; job b; {job}; shares db")
-      == CommandResult { exit_code: 2, stderr: "collide: plan.jobs:6: {message}\n" }
-  })
+  expect_refusal("year 2027; job a; {job}; {line}; job b; {job}; shares db", 6, message)
 }
 
 test "a # that touches a resource's name is refused" with scenarios {
   job = "at 0 9 * * *; in UTC; takes 1h"
-  with_tool(() => {
-    expect check("year 2027; job a; {job}; uses db; job b; {job}; uses db# main one")
-      == CommandResult {
-        exit_code: 2,
-        stderr: "collide: plan.jobs:11: 'db#' can't be a resource's name: a # begins a comment only after a space\n",
-      }
-  })
+  expect_refusal(
+    "year 2027; job a; {job}; uses db; job b; {job}; uses db# main one",
+    11,
+    "'db#' can't be a resource's name: a # begins a comment only after a space",
+  )
 }
 
 test "a weekday's #2 that a space has made into a comment is refused" with scenarios {
-  with_tool(() => {
-    expect check("year 2027; job a; at 0 9 * * fri #2; in UTC; takes 1h") == CommandResult {
-      exit_code: 2,
-      stderr: "collide: plan.jobs:3: a # and a digit can't begin a comment here: write 'fri#2' for the second Friday, or '# 2' for a comment\n",
-    }
-  })
+  expect_refusal(
+    "year 2027; job a; at 0 9 * * fri #2; in UTC; takes 1h",
+    3,
+    "a # and a digit can't begin a comment here: write 'fri#2' for the second Friday, or '# 2' for a comment",
+  )
 }
 
 test "jobs that share a resource only overlap with those that use it" with scenarios {
@@ -633,9 +612,7 @@ test "jobs that share a resource only overlap with those that use it" with scena
       possible: 261 times, first on Fri 2027-01-01 06:00 UTC
         load started 1h earlier, at 05:00 UTC, and takes 30m to 1h10m.
     """
-  with_tool(() => {
-    expect check(plan) == CommandResult { exit_code: 1, stdout: "{report}\n" }
-  })
+  expect_findings(plan, report)
 }
 
 test "a resource that's just at its limit is no finding" with scenarios {
@@ -663,17 +640,12 @@ test "a resource that's just at its limit is no finding" with scenarios {
 
     Note: backup is the only job that uses tape.
     """
-  with_tool(() => {
-    expect check(plan) == CommandResult { exit_code: 0, stdout: "{report}\n" }
-  })
+  expect_clean(plan, report)
 }
 
 test "a limit on a resource that no job shares is refused" with scenarios {
   plan = "year 2027; job sales; at 0 6 * * *; in UTC; takes 20m; shares warehouse; resource warehose; limit 2"
-  with_tool(() => {
-    expect check(plan)
-      == CommandResult { exit_code: 2, stderr: "collide: plan.jobs:7: no job shares warehose\n" }
-  })
+  expect_refusal(plan, 7, "no job shares warehose")
 }
 
 test "reports in three zones can meet over a limit" with scenarios {
@@ -712,9 +684,7 @@ test "reports in three zones can meet over a limit" with scenarios {
       certain: 25 times, first on Mon 2027-03-29 16:00 Sydney (05:00 UTC)
         3 runs hold it then: uk-report, us-report, au-report.
     """
-  with_tool(() => {
-    expect check(plan) == CommandResult { exit_code: 1, stdout: "{report}\n" }
-  })
+  expect_findings(plan, report)
 }
 
 test "being over a limit can be certain for one run and possible for the next" with scenarios {
@@ -760,9 +730,7 @@ test "being over a limit can be certain for one run and possible for the next" w
       possible: 52 times, first on Sun 2027-01-03 01:30 UTC
         3 runs can hold it then: backup, extract, feed.
     """
-  with_tool(() => {
-    expect check(plan) == CommandResult { exit_code: 1, stdout: "{report}\n" }
-  })
+  expect_findings(plan, report)
 }
 
 test "a job's own runs hold places, as do those from the year before" with scenarios {
@@ -799,9 +767,7 @@ test "a job's own runs hold places, as do those from the year before" with scena
       possible: 43,640 times, first on Wed 2027-12-01 16:40 UTC
         1,001 runs can hold it then: poll (1,001 runs).
     """
-  with_tool(() => {
-    expect check(plan) == CommandResult { exit_code: 1, stdout: "{report}\n" }
-  })
+  expect_findings(plan, report)
 }
 
 test "says when a limit is only passed at a clock change or a month end" with scenarios {
@@ -850,31 +816,28 @@ test "says when a limit is only passed at a clock change or a month end" with sc
         2 runs can hold it then: close, bills.
         Only within 3 days of a month's end.
     """
-  with_tool(() => {
-    expect check(plan) == CommandResult { exit_code: 1, stdout: "{report}\n" }
-  })
+  expect_findings(plan, report)
 }
 
 test "runs over a limit come before early starts" with scenarios {
-  with_tool(
-    () => expect_findings(
-      "resource db; limit 1; job a; at 0 6 * * *; in UTC; takes 20m; shares db;"
-        + "job b; at 10 6 * * *; in UTC; takes 1m; shares db; after a within 1h",
-      """
-        OVER THE LIMIT
+  jobs = """
+    resource db; limit 1; job a; at 0 6 * * *; in UTC; takes 20m; shares db
+    job b; at 10 6 * * *; in UTC; takes 1m; shares db; after a within 1h
+    """
+  findings = """
+    OVER THE LIMIT
 
-        b starts with db over its limit of 1
-          certain: 365 times, first on Fri 2027-01-01 06:10 UTC
-            2 runs hold it then: a, b.
+    b starts with db over its limit of 1
+      certain: 365 times, first on Fri 2027-01-01 06:10 UTC
+        2 runs hold it then: a, b.
 
-        STARTS BEFORE THE DATA IS READY
+    STARTS BEFORE THE DATA IS READY
 
-        b starts before a has finished
-          certain: 365 times, first on Fri 2027-01-01 06:10 UTC
-            a started 10m earlier, at 06:00 UTC, and takes 20m.
-        """,
-    )
-  )
+    b starts before a has finished
+      certain: 365 times, first on Fri 2027-01-01 06:10 UTC
+        a started 10m earlier, at 06:00 UTC, and takes 20m.
+    """
+  expect_last_findings(schedule_with(jobs), findings)
 }
 
 test "a paused job keeps its row, and isn't counted or checked" with scenarios {
@@ -892,7 +855,7 @@ test "a paused job keeps its row, and isn't counted or checked" with scenarios {
     export      London     365
     old-report  London  paused
     """
-  with_tool(() => { expect check(plan) == CommandResult { stdout: "{report}\n" } })
+  expect_clean(plan, report)
 }
 
 test "a paused job overlaps nothing, and isn't one of a resource's users" with scenarios {
@@ -918,9 +881,7 @@ test "a paused job overlaps nothing, and isn't one of a resource's users" with s
       possible: 365 times, first on Fri 2027-01-01 04:30 UTC
         load started 1h15m earlier, at 03:15 UTC, and takes 30m to 1h20m.
     """
-  with_tool(() => {
-    expect check(plan) == CommandResult { exit_code: 1, stdout: "{report}\n" }
-  })
+  expect_findings(plan, report)
 }
 
 test "a paused job has no part in the peaks or their order, and its resource's section can stay"
@@ -945,7 +906,7 @@ test "a paused job has no part in the peaks or their order, and its resource's s
     warehouse      2             1              2
     ftp         none             1              2
     """
-  with_tool(() => { expect check(plan) == CommandResult { stdout: "{report}\n" } })
+  expect_clean(plan, report)
 }
 
 test "a paused job holds no place, and its zone's clock changes don't count" with scenarios {
@@ -974,9 +935,7 @@ test "a paused job holds no place, and its zone's clock changes don't count" wit
       certain: 1 time, first on Sun 2027-03-28 12:30 UTC
         2 runs hold it then: audit, count.
     """
-  with_tool(() => {
-    expect check(plan) == CommandResult { exit_code: 1, stdout: "{report}\n" }
-  })
+  expect_findings(plan, report)
 }
 
 test "a file whose jobs are all paused has no findings" with scenarios {
@@ -990,7 +949,7 @@ test "a file whose jobs are all paused has no findings" with scenarios {
     Job     Zone    Runs
     backup  UTC   paused
     """
-  with_tool(() => { expect check(plan) == CommandResult { stdout: "{report}\n" } })
+  expect_clean(plan, report)
 }
 
 // Leaves out the padding, since a row can change the widths of its table's columns.
@@ -1008,42 +967,29 @@ test "pausing a job gives the report that deleting it would, apart from its row"
   paused = "job old; at */30 * 14,31 * *; in New_York; takes 1h to 366d; {resources};"
     + "after bills within 1m; paused;"
   position = each(0..=3)
-  with_tool(() => {
-    with_paused = run_command(
-      "-",
-      input: file_of(
-        schedule_with(
-          "resource db; limit 1;"
-            + others[..position].join("")
-            + paused
-            + others[position..].join("")
-        )
-      ),
-    )
-    without =
-      run_command("-", input: file_of(schedule_with("resource db; limit 1;" + others.join(""))))
-    var lines = words_by_line(with_paused.stdout)
-    expect lines.remove(3 + position) == "old New_York paused"
-    expect lines == words_by_line(without.stdout)
-    expect with_paused.exit_code == 1 and without.exit_code == 1
-  })
+  all = others[..position].join("") + paused + others[position..].join("")
+  with_paused = check(schedule_with("resource db; limit 1;" + all))
+  without = check(schedule_with("resource db; limit 1;" + others.join("")))
+  var lines = words_by_line(with_paused.stdout)
+  expect lines.remove(3 + position) == "old New_York paused"
+  expect lines == words_by_line(without.stdout)
+  expect with_paused.exit_code == 1 and without.exit_code == 1
 }
 
 // This is the one finding that names a paused job, as NOTES.md's rule 4 calls for.
 test "a job that comes after a paused one never has its data" with scenarios {
-  with_tool(
-    () => expect_findings(
-      "job export; at 0 6 * * *; in UTC; takes 20m; paused;"
-        + "job report; at 0 7 * * *; in UTC; takes 1m; after export within 6h",
-      """
-        STARTS BEFORE THE DATA IS READY
+  jobs = """
+    job export; at 0 6 * * *; in UTC; takes 20m; paused
+    job report; at 0 7 * * *; in UTC; takes 1m; after export within 6h
+    """
+  findings = """
+    STARTS BEFORE THE DATA IS READY
 
-        report starts with no run of export in the last 6h
-          certain: 365 times, first on Fri 2027-01-01 07:00 UTC
-            export doesn't start in the next 24 hours either.
-        """,
-    )
-  )
+    report starts with no run of export in the last 6h
+      certain: 365 times, first on Fri 2027-01-01 07:00 UTC
+        export doesn't start in the next 24 hours either.
+    """
+  expect_last_findings(schedule_with(jobs), findings)
 }
 
 test "a paused input keeps its row beside the finding that names it" with scenarios {
@@ -1066,36 +1012,63 @@ test "a paused input keeps its row beside the finding that names it" with scenar
       certain: 4 times, first on Mon 2027-07-05 09:00 UTC
         export doesn't start in the next 24 hours either.
     """
-  with_tool(() => {
-    expect check(plan) == CommandResult { exit_code: 1, stdout: "{report}\n" }
-  })
+  expect_findings(plan, report)
 }
 
 test "a mistake in a paused job is refused with its line" with scenarios {
   backup = "job backup; at 0 1 * * *; in UTC; takes 1h"
   export = "job export; at 0 9 * * *; in UTC; takes 10m"
-  (jobs, message) = each(
-    ("{backup}; paused yes", "6: expected a line like 'paused'"),
-    ("{backup}; paused; uses db; paused", "8: 'paused' is given twice"),
+  (jobs, line_number, reason) = each(
+    ("{backup}; paused yes", 6, "expected a line like 'paused'"),
+    ("{backup}; paused; uses db; paused", 8, "'paused' is given twice"),
     (
       "{export}; job backup; paused; at 0 25 * * *; in UTC; takes 1h",
-      "8: '25' isn't a valid hour: expected 0 to 23",
+      8,
+      "'25' isn't a valid hour: expected 0 to 23",
     ),
   )
-  with_tool(() => {
-    expect check("year 2027; {jobs}")
-      == CommandResult { exit_code: 2, stderr: "collide: plan.jobs:{message}\n" }
-  })
+  expect_refusal("year 2027; {jobs}", line_number, reason)
 }
 
 test "a weekday that ends with L is quoted as it was written" with scenarios {
   weekday = each("L", "jul")
   hint = "0 to 7, sun to sat, or a form such as friL or fri#2"
+  expect_refusal(
+    "year 2027; job a; at 0 0 * * {weekday}; in UTC; takes 1h",
+    3,
+    "'{weekday}' isn't a valid weekday: expected {hint}",
+  )
+}
+
+test "- reads standard input, which can have a byte-order mark and CR LF" with scenarios {
+  plan = """
+    year 2027
+    job poll; at @hourly; in UTC; takes 60m to 61m
+    job purge; at @weekly; in UTC; takes 7d
+    job bills; at @monthly; in UTC; takes 29d
+    """
+  report = """
+    Checked 3 jobs from 2027-01-01 to 2027-12-31: 2 findings.
+
+    Job    Zone   Runs
+    poll   UTC   8,760
+    purge  UTC      52
+    bills  UTC      12
+
+    OVERLAPS
+
+    bills starts while its previous run is still going
+      certain: 1 time, first on Mon 2027-03-01 00:00 UTC
+        bills started 28d earlier, at 00:00 UTC, and takes 29d.
+        Only within 3 days of a month's end.
+
+    poll starts while its previous run is still going
+      possible: 8,760 times, first on Fri 2027-01-01 00:00 UTC
+        poll started 1h earlier, at 23:00 UTC, and takes 1h to 1h1m.
+    """
+  input = "\u{feff}" + file_of(plan).replace("\n", "\r\n") + "\r\n"
   with_tool(() => {
-    expect check("year 2027; job a; at 0 0 * * {weekday}; in UTC; takes 1h") == CommandResult {
-      exit_code: 2,
-      stderr: "collide: plan.jobs:3: '{weekday}' isn't a valid weekday: expected {hint}\n",
-    }
+    expect run_command("-", input: input) == CommandResult { exit_code: 1, stdout: "{report}\n" }
   })
 }
 
