@@ -252,3 +252,50 @@ test "a step from the 1st loses nothing before another of its months, and nor do
     """
   expect_findings(plan, report)
 }
+
+test "a leap year has the 29th of February, but can still cost a monthly job a run" {
+  plan = """
+    year 2028
+    job backup; at 0 9 25-30,L * */7; in UTC; takes 1h
+    job leap; at 0 9 29 2 *; in UTC; takes 1h
+    """
+  report = """
+    Checked 2 jobs from 2028-01-01 to 2028-12-31: 1 finding.
+
+    Job     Zone  Runs
+    backup  UTC     11
+    leap    UTC      1
+
+    SKIPPED AND REPEATED RUNS
+
+    backup is due on day 31, which some months lack
+      certain: 1 time, first in September 2028
+        That run never starts.
+    """
+  expect_findings(plan, report)
+}
+
+// sweep waits from 25 April to 29 May, which is the limit that NOTES.md's rule 9 gives.
+test "a run in the week before makes up for a lacking day, but nothing does for a fifth weekday" {
+  plan = """
+    year 2027
+    job sweep; at 0 9 25-31/2 apr,may */3; in UTC; takes 1h
+    job spare; at 0 9 * dec tue#5; in UTC; takes 1h
+    """
+  report = """
+    Checked 2 jobs from 2027-01-01 to 2027-12-31: 1 finding.
+
+    Job    Zone  Runs
+    sweep  UTC      2
+    spare  UTC      0
+
+    Note: spare never runs in this year.
+
+    SKIPPED AND REPEATED RUNS
+
+    spare is due on the fifth Tuesday, which some months lack
+      certain: 1 time, first in December 2027
+        That run never starts.
+    """
+  expect_findings(plan, report)
+}

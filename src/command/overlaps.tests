@@ -1,6 +1,6 @@
 // Jobs that overlap with each other or with themselves.
 import server/scenarios
-import /src/helpers { schedule_with }
+import /src/helpers { new_york_section, schedule_with }
 import /src/main { expect_findings, expect_last_findings }
 
 with scenarios
@@ -105,6 +105,31 @@ test "jobs that share a resource only overlap with those that use it" {
     sales starts while load is running, and both use warehouse
       possible: 261 times, first on Fri 2027-01-01 06:00 UTC
         load started 1h earlier, at 05:00 UTC, and takes 30m to 1h10m.
+    """
+  expect_findings(plan, report)
+}
+
+test "a shared start at New Year counts if it's in either job's year" {
+  plan = """
+    year 2027
+    {new_york_section}
+    job close; at 0 20 31 12 *; in New_York; takes 1m; uses ledger
+    job open; at 0 1 1 1 *; in UTC; takes 1m; uses Ledger
+    """
+  report = """
+    Checked 2 jobs from 2027-01-01 to 2027-12-31: 1 finding.
+
+    Job    Zone      Runs
+    close  New_York     1
+    open   UTC          1
+
+    OVERLAPS
+
+    close and open start in the same minute, and both use ledger
+      certain: 2 times, first on Thu 2026-12-31 20:00 New_York (Fri 2027-01-01 01:00 UTC)
+        open starts then too, at 01:00 UTC, and takes 1m.
+        Only while New_York is 5h behind UTC.
+        Only within 3 days of a month's end.
     """
   expect_findings(plan, report)
 }

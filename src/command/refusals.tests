@@ -72,10 +72,24 @@ test "a weekday that ends with L is quoted as it was written" {
   )
 }
 
+test "a bad value in a list is quoted with the rest of its item" {
+  plan = "year 2027; job pay; at 0 9 15,1-32 * *; in UTC; takes 1h"
+  expect_refusal(plan, 3, "'1-32' isn't a valid day: expected 1 to 31, L or LW")
+}
+
 test "a step of more than 60 minutes is refused" {
   expect_refusal(
     "year 2027; job poll; at */61 * * * *; in UTC; takes 5m",
     3,
     "the step in '*/61' has to be 1 to 60",
   )
+}
+
+test "a zone's changes are refused if they're out of order" {
+  plan = """
+    year 2027
+    zone London; offset +00:00; change 2027-10-31 02:00 to +01:00; change 2027-03-28 01:00 to +00:00
+    job pay; at @daily; in London; takes 1h
+    """
+  expect_refusal(plan, 5, "a change has to be later than the one before it")
 }
