@@ -26,7 +26,7 @@ pub spec fn is_during(start: Instant, others: [Instant], minutes: Int) -> Bool {
 }
 
 // The overlap can happen, and it's called certain exactly if it happens with the shortest duration.
-spec fn is_overlap(found: Occurrence, others: [Instant], takes: Durations) -> Bool {
+spec fn is_rightly_judged(found: Occurrence, others: [Instant], takes: Durations) -> Bool {
   found.other_start is some(other)
     and others.has(other)
     and other < found.start < other + takes.longest
@@ -61,13 +61,15 @@ pub fn starts_during(starts: [Instant], others: [Instant], takes: Durations) -> 
     if is_during(start, others, takes.longest) { result.any(found => found.start == start) }
   }
 
-  claim every found in result { starts.has(found.start) and is_overlap(found, others, takes) }
+  claim every found in result {
+    starts.has(found.start) and is_rightly_judged(found, others, takes)
+  }
 
   // Only the latest earlier run needs a look, since it's the last to end.
   var occurrences = List<Occurrence>(), earlier_count = 0
   for index, start in starts {
     invariant every found in occurrences {
-      starts[..index].has(found.start) and is_overlap(found, others, takes)
+      starts[..index].has(found.start) and is_rightly_judged(found, others, takes)
     }
 
     earlier_count = count_before(others, start, earlier_count)
@@ -106,25 +108,4 @@ pub fn starts_together(starts: [Instant], others: [Instant]) -> List<Occurrence>
   }
 
   occurrences
-}
-
-// The harm to avoid: whatever the runs really take, two that are going in the same minute are
-// reported in one of the three ways.
-pub proof fn no_shared_minute_is_missed(
-  a: [Instant],
-  a_takes: Durations,
-  a_start: Instant,
-  a_minutes: Int,
-  b: [Instant],
-  b_takes: Durations,
-  b_start: Instant,
-  b_minutes: Int,
-  minute: Instant,
-) {
-  require is_ascending(a), a.has(a_start), a_minutes <= a_takes.longest
-  require is_ascending(b), b.has(b_start), b_minutes <= b_takes.longest
-  require a_start <= minute < a_start + a_minutes, b_start <= minute < b_start + b_minutes
-  claim starts_together(a, b).any(found => found.start == a_start)
-    or starts_during(a, b, b_takes).any(found => found.start == a_start)
-    or starts_during(b, a, a_takes).any(found => found.start == b_start)
 }

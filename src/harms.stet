@@ -28,9 +28,7 @@ pub proof fn a_clean_plan_has_no_overlap(
       and (a_holds.access is :uses or b_holds.access is :uses)
   }
 
-  claim if find(schedule) returns found { found.count() > 0 }
-
-  subject = if a == b {
+  spec subject = if a == b {
     Subject { job: a, other: b, cause: :overlaps_itself }
   } else if a_start != b_start {
     Subject { job: a, other: b, cause: :starts_during }
@@ -40,11 +38,21 @@ pub proof fn a_clean_plan_has_no_overlap(
     Subject { job: b, other: a, cause: :starts_together }
   }
 
+  claim if find(schedule) returns found { found.count() > 0 }
+
+  // Whatever else is found, this very run is reported.
+  claim if find(schedule) returns found { counts_run(found.overlaps, schedule, subject, a_start) }
+
   prove truth.verdict(schedule, subject, a_start) is not none
 }
 
-// A plan is never passed if a run can lack its data. A run has its data if the input has a recent
-// run, and every run of the input so far has ended, however slow it was.
+// One of the findings is about this subject, and the run at `start` is among those that it counts.
+spec fn counts_run(found: [Clash], schedule: Plan, subject: Subject, start: Instant) -> Bool {
+  truth.verdict(schedule, subject, start) is not none
+    and found.any(clash => truth.subject_of(clash) == subject and truth.is_exact(schedule, clash))
+}
+
+// A plan is never passed if a run can lack its data.
 pub proof fn a_clean_plan_has_its_data(
   schedule: Plan,
   job: JobId,
@@ -53,22 +61,32 @@ pub proof fn a_clean_plan_has_its_data(
 ) {
   require Int(job) < schedule.jobs.size, schedule.jobs[job].after.has(line)
   require truth.starts_at(schedule, job, start), truth.is_in_year(schedule, job, start)
+
+  spec missing = Subject { job, other: line.input, cause: :input_missing(line.within) }
+  spec unfinished = Subject { ..missing, cause: :input_unfinished }
+  claim if find(schedule) returns found { found.count() > 0 or has_its_data(schedule, line, start) }
+
+  // Whatever else is found, a run that isn't reported has its data.
   claim if find(schedule) returns found {
-    found.count() > 0
-      or (truth.starts_between(schedule, line.input, start - line.within, start)
-        and every input: Instant {
-          if input <= start and truth.starts_at(schedule, line.input, input) {
-            input + schedule.jobs[line.input].takes.longest <= start
-          }
-        })
+    counts_run(found.early_starts, schedule, missing, start)
+      or counts_run(found.early_starts, schedule, unfinished, start)
+      or has_its_data(schedule, line, start)
   }
 
-  missing = Subject { job, other: line.input, cause: :input_missing(line.within) }
-  unfinished = Subject { ..missing, cause: :input_unfinished }
   longest = schedule.jobs[line.input].takes.longest
   prove truth.verdict(schedule, missing, start) is not none
     or truth.verdict(schedule, unfinished, start) is not none
     or not truth.starts_between(schedule, line.input, start - longest + 1, start)
+}
+
+// The input has a recent run, and every run of it so far has ended, however slow it was.
+spec fn has_its_data(schedule: Plan, line: Dependency, start: Instant) -> Bool {
+  producer = schedule.jobs.get(Int(line.input)) else return false
+  truth.starts_between(schedule, line.input, start - line.within, start) and every input: Instant {
+    if input <= start and truth.starts_at(schedule, line.input, input) {
+      input + producer.takes.longest <= start
+    }
+  }
 }
 
 // A plan is never passed if a run is due at a time that its clock doesn't show just once.

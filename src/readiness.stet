@@ -109,19 +109,3 @@ pub fn with_unfinished_input(
 
   occurrences
 }
-
-// The harm to avoid: a run that isn't reported has recent data, and nothing is still writing it,
-// however slow the input is.
-pub proof fn an_unreported_run_has_its_data(
-  starts: [Instant],
-  start: Instant,
-  inputs: [Instant],
-  takes: Durations,
-  within: Minutes,
-) {
-  require is_ascending(starts), is_ascending(inputs), starts.has(start)
-  claim without_input(starts, inputs, within).any(found => found.start == start)
-    or with_unfinished_input(starts, inputs, takes, within).any(found => found.start == start)
-    or (inputs.any(input => start - within <= input and input + takes.longest <= start)
-      and inputs.all(input => start < input or input + takes.longest <= start))
-}

@@ -174,6 +174,7 @@ pub spec fn is_whole_truth(found: [Clash], schedule: Plan, covered: fn(Subject) 
     }
 }
 
+// Tells the causes of overlaps from those of early starts.
 pub spec fn is_overlap(subject: Subject) -> Bool {
   subject.cause is :overlaps_itself | :starts_together | :starts_during
 }
