@@ -22,8 +22,8 @@ pub proof fn a_clean_plan_has_no_overlap(
   require if a == b {
     a_start != b_start
   } else {
-    schedule.jobs[a].resources.has(a_holds)
-      and schedule.jobs[b].resources.has(b_holds)
+    schedule.jobs[a].written_resources.has(a_holds)
+      and schedule.jobs[b].written_resources.has(b_holds)
       and a_holds.name == b_holds.name
       and (a_holds.access is :uses or b_holds.access is :uses)
   }

@@ -28,19 +28,22 @@ pub spec fn Irregularity.kind(self) -> Kind {
 
 // Says whether at least one of the job's runs in the year has this kind of cause.
 pub spec fn befalls(kind: Kind, job: Job, zone: Zone, period: Period) -> Bool {
-  due = job.calendar.due_between(period.first, period.last)
+  due = job.written_calendar.due_between(period.first, period.last)
   not job.is_paused and match kind {
     :skipped_time => due.any(wall_time => zone.skips(wall_time))
     :repeated_time => due.any(wall_time => zone.repeats(wall_time))
-    :missing_day(day) => period.dates().any(date => ends_without(date, job.calendar, day))
+    :missing_day(day) => period.dates().any(date => ends_without(date, job.written_calendar, day))
   }
 }
 
 // It has its cause's true first occurrence and true count.
 pub spec fn Irregularity.is_exact(self, job: Job, zone: Zone, period: Period) -> Bool {
   not job.is_paused
-    and (is_exact_at_changes(self, job.calendar.due_between(period.first, period.last), zone)
-      or is_exact_at_month_ends(self, job.calendar, period.dates()))
+    and (is_exact_at_changes(
+      self,
+      job.written_calendar.due_between(period.first, period.last),
+      zone,
+    ) or is_exact_at_month_ends(self, job.written_calendar, period.dates()))
 }
 
 spec fn has_each_cause_once(found: [Irregularity]) -> Bool {
@@ -88,9 +91,9 @@ fn of_job(id: JobId, job: Job, zone: Zone, period: Period) -> List<Irregularity>
     if befalls(kind, job, zone, period) { result.any(found => found.kind() == kind) }
   }
 
-  if job.is_paused { return [] }
-  at_clock_changes(id, job.calendar.due_times(period.first, period.last), zone)
-    + at_month_ends(id, job.calendar, period.dates())
+  due = job.calendar() else return []
+  at_clock_changes(id, due.due_times(period.first, period.last), zone)
+    + at_month_ends(id, due, period.dates())
 }
 
 spec fn is_exact_at_changes(found: Irregularity, due: [WallTime], zone: Zone) -> Bool {

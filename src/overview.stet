@@ -1,7 +1,8 @@
 // Shows how the file was understood. A slip such as a misspelled resource is valid input and would
 // just hide findings, so this points out what looks like one.
 import unicode
-import ./plan { JobId, Plan }
+import ./clock { Zone }
+import ./plan { Job, JobId, Period, Plan, Resource }
 import ./sharing { Peak }
 import ./wording
 
@@ -32,29 +33,36 @@ fn peak_table(schedule: Plan, peaks: [Peak]) -> Text {
 fn doubts(schedule: Plan, run_counts: SideTable<JobId, Int>) -> List<Text> {
   var found = List<Text>()
   for zone in schedule.zones {
-    if not zone.changes.is_empty() and not schedule.period.has_change_in(zone) {
-      found.push("none of {zone.name}'s clock changes is in this year")
-    }
-
-    (first, last) = schedule.period.offsets_at_ends(zone)
-    if first != last {
-      found.push(
-        "{zone.name} starts the year at {wording.offset(first)} and ends it at {wording.offset(last)}, so a clock change may be missing"
-      )
-    }
+    if changes_in_other_years(zone, schedule.period) is some(doubt) { found.push(doubt) }
+    if unmatched_change(zone, schedule.period) is some(doubt) { found.push(doubt) }
   }
 
   for id: JobId, job in schedule.jobs {
-    if job.is_paused { continue }
-    if run_counts[id] == 0 { found.push("{job.name} never runs in this year") }
-    for resource in job.resources {
-      user_count =
-        schedule.jobs.count(user => user.resources_needed().any(each => each.name == resource.name))
-      if user_count == 1 {
-        found.push("{job.name} is the only job that uses {resource.name}")
-      }
-    }
+    if no_runs(job, run_counts[id]) is some(doubt) { found.push(doubt) }
+    found.append(job.resources().filter_map(resource => lone_user(schedule, job, resource)))
   }
 
   found
+}
+
+fn changes_in_other_years(zone: Zone, period: Period) -> Text? {
+  if zone.changes.is_empty() or period.has_change_in(zone) { return none }
+  "none of {zone.name}'s clock changes is in this year"
+}
+
+fn unmatched_change(zone: Zone, period: Period) -> Text? {
+  (first, last) = period.offsets_at_ends(zone)
+  if first == last { return none }
+  "{zone.name} starts the year at {wording.offset(first)} and ends it at {wording.offset(last)}, so a clock change may be missing"
+}
+
+// A paused job isn't meant to run.
+fn no_runs(job: Job, run_count: Int) -> Text? {
+  if job.is_paused or run_count > 0 { return none }
+  "{job.name} never runs in this year"
+}
+
+fn lone_user(schedule: Plan, job: Job, resource: Resource) -> Text? {
+  if schedule.jobs.count(user => user.uses_or_shares(resource.name)) > 1 { return none }
+  "{job.name} is the only job that uses {resource.name}"
 }

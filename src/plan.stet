@@ -74,12 +74,14 @@ pub data Plan { period: Period, zones: List<Zone>, jobs: List<Job>, limits: Map<
     Int(job.zone) < zones.size and job.after.all(dependency => Int(dependency.input) < jobs.size)
   }
 
+// The `written_` fields have what the file says, even if the job is paused. To check a job, ask
+// `calendar()` and `resources()`, which take account of that.
 pub data Job {
   name: Text,
-  calendar: Calendar,
+  written_calendar: Calendar,
   zone: ZoneId,
   takes: Durations,
-  resources: List<Resource>,  // In the order that the job gives them.
+  written_resources: List<Resource>,  // In the order that the job gives them.
   after: Dependencies = [],
   if_skipped: IfSkipped = :drop,
   if_repeated: IfRepeated = :twice,
@@ -130,7 +132,7 @@ pub spec fn Job.starts_for(self, zone: Zone, wall_time: WallTime, instant: Insta
 
 // A paused job is never due, whatever its calendar says.
 pub spec fn Job.is_due_at(self, wall_time: WallTime) -> Bool {
-  not @is_paused and @calendar.is_due_at(wall_time)
+  not @is_paused and @written_calendar.is_due_at(wall_time)
 }
 
 // Says whether a run starts at `instant`, which can be in any year.
@@ -140,23 +142,33 @@ pub spec fn Job.starts_at(self, zone: Zone, instant: Instant) -> Bool {
   }
 }
 
-// A paused job counts as neither using nor sharing the resources that it names.
-pub fn Job.resources_needed(self) -> [Resource] {
-  if @is_paused { [] } else { @resources }
+// A paused job has no calendar, since it's never due.
+pub fn Job.calendar(self) -> read Calendar? {
+  if @is_paused { none } else { @written_calendar }
+}
+
+// A paused job has no resources, since it neither uses nor shares those that it names.
+pub fn Job.resources(self) -> [Resource] {
+  if @is_paused { [] } else { @written_resources }
 }
 
 // Returns this job's resources that the other job can't have at the same time.
 pub fn Job.resources_clashing_with(self, other: Job) -> List<Resource> {
-  @resources_needed()
-    .filter(ours => other.resources_needed().any(theirs => ours.clashes_with(theirs)))
+  @resources().filter(ours => other.resources().any(theirs => ours.clashes_with(theirs)))
 }
 
 fn Resource.clashes_with(self, other: Resource) -> Bool {
   @name == other.name and (@access is :uses or other.access is :uses)
 }
 
-pub fn Job.shares(self, name: Str) -> Bool {
-  @resources_needed().any(resource => resource.access is :shares and resource.name == name)
+pub fn Job.uses_or_shares(self, name: Str) -> Bool {
+  @resources().any(resource => resource.name == name)
+}
+
+pub fn Job.shares(self, name: Str) -> Bool { is_shared_in(@resources(), name) }
+
+pub fn is_shared_in(resources: [Resource], name: Str) -> Bool {
+  resources.any(resource => resource.access is :shares and resource.name == name)
 }
 
 // Lists them in the order that `shares` lines first name them.
@@ -168,7 +180,7 @@ pub fn Plan.shared_resources(self) -> List<Text> {
 
   var names = List<Text>()
   for job in @jobs {
-    for resource in job.resources_needed() {
+    for resource in job.resources() {
       if resource.access is :shares { names.push_unique(resource.name) }
     }
   }

@@ -132,10 +132,10 @@ fn parse_job(section: Section, zones: [Zone]) -> Job {
   ])
   var job = Job {
     name: section.name(),
-    calendar: parse_calendar(section.required("at")),
+    written_calendar: parse_calendar(section.required("at")),
     zone: find_zone(section.required("in"), zones),
     takes: parse_durations(section.required("takes")),
-    resources: parse_resources(section),
+    written_resources: parse_resources(section),
   }
 
   if section.optional("if-skipped") is some(line) {
@@ -232,9 +232,7 @@ fn parse_limits(resources: [Section], jobs: [Job]) -> Map<Text, Limit> {
     if limits.has(name) { fail heading.mistake("'resource {name}' is given twice") }
 
     // A paused job's line counts here, so that the section can stay while it's paused.
-    if not jobs.any(
-      job => job.resources.any(each => each.access is :shares and each.name == name)
-    ) {
+    if not jobs.any(job => plan.is_shared_in(job.written_resources, name)) {
       fail heading.mistake("no job shares {name}")
     }
 

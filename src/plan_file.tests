@@ -21,7 +21,7 @@ test "reads every setting, whatever the line endings" {
   expect read.zones.map(zone => zone.name) == ["UTC", "London"]
   expect read.zones[1].changes == london().changes
   [job] = read.jobs else panic("there's one job")
-  expect job.name == "export" and Int(job.zone) == 1 and job.calendar.times == [90]
+  expect job.name == "export" and Int(job.zone) == 1 and job.written_calendar.times == [90]
   expect job.takes == Durations { shortest: 20, longest: 90 }
   expect job.if_skipped == :late and job.if_repeated == :once
 }
@@ -40,17 +40,18 @@ fn shared(name: Str) -> Resource { Resource { name, access: :shares } }
 test "resources keep their order across 'uses' and 'shares' lines" {
   read =
     parse(sample.replace("if-skipped late", "shares FTP,d\u{200b}b\nuses tape\nshares ftp link"))
-  expect read.jobs[0].resources == [shared("ftp"), shared("db"), used("tape"), shared("link")]
+  expect read.jobs[0].written_resources
+    == [shared("ftp"), shared("db"), used("tape"), shared("link")]
 }
 
 test "a resource is the same however it's capitalized or separated" {
   read = parse(sample.replace("if-skipped late", "uses DB, disk,tape\nuses db link"))
-  expect read.jobs[0].resources == ["db", "disk", "tape", "link"].map(used)
+  expect read.jobs[0].written_resources == ["db", "disk", "tape", "link"].map(used)
 }
 
 test "a resource is the same with a zero-width space or a soft hyphen in its name" {
   read = parse(sample.replace("if-skipped late", "uses db\u{200b} ware\u{ad}house"))
-  expect read.jobs[0].resources == ["db", "warehouse"].map(used)
+  expect read.jobs[0].written_resources == ["db", "warehouse"].map(used)
 }
 
 test "no invisible character changes which resources a line names" {
@@ -62,7 +63,8 @@ test "no invisible character changes which resources a line names" {
     if char.is_unsafe_to_print() {
       expect parse(text) fails Mistake { line_number: some(6), .. }
     } else {
-      expect parse(text).jobs[0].resources == parse(text.replace("{char}", "")).jobs[0].resources
+      expect parse(text).jobs[0].written_resources
+        == parse(text.replace("{char}", "")).jobs[0].written_resources
       expect parse(text.replace(line, "uses {char}")) fails Mistake { line_number: some(6), .. }
     }
   }
@@ -105,7 +107,7 @@ test "a longer name can have a setting in it" {
   setting = each(settings)
   name = each("rate-{setting}", "{setting}s", "{setting}.db")
   read = parse_after_job("shares {name}; resource {name}; limit 2")
-  expect read.jobs[0].resources.last() == shared(name) and read.limits.get(name) == 2
+  expect read.jobs[0].written_resources.last() == shared(name) and read.limits.get(name) == 2
 }
 
 test "a limit can come before or after the jobs, and names its resource as they do" {

@@ -319,7 +319,7 @@ fn Pool.held_by(self, job: JobId, now: Instant, certainty: Certainty) -> Size {
 // Overloads that are equally urgent go by the file's order of jobs, and then by the job's order of
 // resources.
 fn Overload.place_in(self, schedule: Plan) -> (Int, Int) {
-  position = schedule.jobs[@job].resources.find_where(each => each.name == @resource)
+  position = schedule.jobs[@job].resources().find_where(each => each.name == @resource)
     else panic("the job shares the resource")
   (Int(@job), position)
 }

@@ -12,7 +12,7 @@ import ./truth
 
 pub spec fn shares(job: Job, resource: Str) -> Bool {
   not job.is_paused
-    and any each in job.resources { each.name == resource and each.access is :shares }
+    and any each in job.written_resources { each.name == resource and each.access is :shares }
 }
 
 // The job shares the resource, and has a run that starts at `start`, which is in its year.

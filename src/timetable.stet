@@ -69,7 +69,7 @@ fn Timetable.new(job: Job, zone: Zone, period: Period, reach: Size) -> Timetable
     if zone.skips(wall_time) { clock.reached_within_a_day(zone, instant, wall_time) }
   }
 
-  due = if job.is_paused { List<WallTime>() } else { job.calendar.due_times(first, last) }
+  due = job.calendar()?.due_times(first, last) else List<WallTime>()
   Timetable {
     starts: start_instants(job, zone, due),
     year_start: period.start_in(zone),

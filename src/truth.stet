@@ -32,8 +32,8 @@ pub spec fn clash_on_resource(schedule: Plan, a: JobId, b: JobId) -> Bool {
   schedule.jobs.get(Int(a)) is some(job)
     and schedule.jobs.get(Int(b)) is some(other)
     and not (job.is_paused or other.is_paused)
-    and any ours in job.resources {
-      any theirs in other.resources {
+    and any ours in job.written_resources {
+      any theirs in other.written_resources {
         ours.name == theirs.name and not (ours.access is :shares and theirs.access is :shares)
       }
     }
