@@ -184,7 +184,7 @@ resources, with or without limits. They have up to two `after` lines each and ex
 months and weekdays, and their two zones have up to three changes each. A second test pauses any of them.
 
 These are checked each time the command is used: that the schedule only refers to zones and jobs that it has,
-that a job names each input once, that the year has at least two days, and arithmetic and indexes where they
+that the year has at least two days, and arithmetic and indexes where they
 aren't proved safe. If such a check fails, the command panics, and the proofs don't rule that out.
 
 Thirty-six jobs that all run every minute on one resource take about 6 seconds and 240 MB, and a

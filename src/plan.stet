@@ -92,12 +92,19 @@ pub data Resource { name: ResourceName, access: Access }
 
 // It's in the form of `unicode.name_key`, so that case doesn't matter. A # in it would be a
 // comment that had lost its space.
-pub type ResourceName = Text where not is_setting(it) and not it.has('#')
+pub type ResourceName = Text where not is_reserved(it) and not it.has('#')
 
-// Among resources, one of these words is a setting that has been put on the wrong line.
-pub fn is_setting(word: Str) -> Bool {
-  word is "limit" | "paused" | "after" | "uses" | "shares" | "if-skipped" | "if-repeated"
-}
+// The keywords of the lines that every job has, and of those that it can leave out.
+pub const required_settings: [Str] = ["at", "in", "takes"]
+
+pub const optional_settings: [Str] = [
+  "uses", "shares", "after", "if-skipped", "if-repeated", "paused",
+]
+
+// Among resources, one of these words is a setting that has been put on the wrong line, where it
+// would be lost unnoticed. A required setting can't be lost like that, since a job that lacks its
+// line is refused anyway. So a resource can be named `at`, `in` or `takes`.
+pub fn is_reserved(word: Str) -> Bool { word == "limit" or optional_settings.has(word) }
 
 // A job that `uses` a resource needs it to itself. One that `shares` it can run beside others that
 // do.

@@ -5,8 +5,8 @@ import ./calendar { Calendar }
 import ./clock { Offset, Zone }
 import ./cron
 import ./plan {
-  Access, Dependency, Durations, IfRepeated, IfSkipped, Job, JobId, Limit, Minutes, Period, Plan,
-  Resource, ResourceName, ZoneId,
+  Access, Dependencies, Dependency, Durations, IfRepeated, IfSkipped, Job, JobId, Limit, Minutes,
+  Period, Plan, Resource, ResourceName, ZoneId,
 }
 import ./sections { Line, Mistake, Section }
 
@@ -41,10 +41,7 @@ pub fn parse(input: [u8]) -> Plan {
   limits = parse_limits(with_heading(all, "resource"), jobs)
 
   // These wait until every job is known, since one can name a job that's further down.
-  for index, section in job_sections {
-    // allow(slow-guard): it costs no more than the search for a repeated line did.
-    jobs[index].after = parse_dependencies(section, jobs)
-  }
+  for index, section in job_sections { jobs[index].after = parse_dependencies(section, jobs) }
 
   if jobs.is_empty() {
     fail Mistake { line_number: none, reason: "there are no jobs to check" }
@@ -127,9 +124,7 @@ fn parse_hours_and_minutes(text: Str) -> Int? {
 }
 
 fn parse_job(section: Section, zones: [Zone]) -> Job {
-  section.allow_only([
-    "at", "in", "takes", "uses", "shares", "after", "if-skipped", "if-repeated", "paused",
-  ])
+  section.allow_only(plan.required_settings + plan.optional_settings)
   var job = Job {
     name: section.name(),
     written_calendar: parse_calendar(section.required("at")),
@@ -157,7 +152,7 @@ fn parse_job(section: Section, zones: [Zone]) -> Job {
 }
 
 fn parse_calendar(line: Line) -> Calendar {
-  if line.comment.bytes is ['#', next, ..] and next.is_digit() {
+  if line.first_comment_word.bytes is ['#', next, ..] and next.is_digit() {
     fail line.mistake(
       "a # and a digit can't begin a comment here: write 'fri#2' for the second Friday, or '# 2' for a comment"
     )
@@ -207,7 +202,7 @@ fn parse_resource_name(line: Line, written: Str) -> ResourceName {
     )
   }
 
-  if plan.is_setting(name) {
+  if plan.is_reserved(name) {
     section = if name == "limit" { "resource" } else { "job" }
     fail line.mistake(
       "'{written}' can't be a resource's name: it belongs on its own line in a '{section}' section"
@@ -250,7 +245,7 @@ fn parse_limit(line: Line) -> Limit {
   fail line.mistake("'{text}' isn't a whole number from 1 to {plan.max_limit}")
 }
 
-fn parse_dependencies(section: Section, jobs: [Job]) -> List<Dependency> {
+fn parse_dependencies(section: Section, jobs: [Job]) -> Dependencies {
   var dependencies = List<Dependency>()
   for line in section.repeated("after") {
     [name, "within", age] = line.values else fail line.unlike("after export within 6h")

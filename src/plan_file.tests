@@ -103,6 +103,14 @@ test "a # after a comma or an invisible character is refused, and isn't a resour
   expect parse_after_job(line) fails Mistake { line_number: some(8), .. }
 }
 
+test "a resource can be named for a required setting, which is missed if it's on the wrong line" {
+  name = each("at", "in", "takes")
+  expect parse_after_job("uses {name}").jobs[0].written_resources.last() == used(name)
+  expect parse(
+    sample.replace("\n  {name} ", "\n  uses db {name} ").replace("fri#2", "fri")
+  ) fails Mistake { line_number: some(2), reason: "job export has no '{name}' line" }
+}
+
 test "a longer name can have a setting in it" {
   setting = each(settings)
   name = each("rate-{setting}", "{setting}s", "{setting}.db")

@@ -4,9 +4,9 @@ import unicode
 // A mistake in the file. It has no line number if something is missing from the file as a whole.
 pub data Mistake { line_number: Int?, reason: Text }
 
-// A line's first word is its keyword, and the rest are its values, up to any comment. `comment` is
-// just that comment's first word, with its #.
-pub data Line { number: Int, keyword: Text, values: List<Text>, comment: Text = "" }
+// A line's first word is its keyword, and the rest are its values, up to any comment.
+// `first_comment_word` has its #, and is kept because it may be a value that a space has cut off.
+pub data Line { number: Int, keyword: Text, values: List<Text>, first_comment_word: Text = "" }
 
 pub data Section { heading: Line, settings: List<Line> = [] }
 
@@ -41,10 +41,10 @@ fn read_line(number: Int, bytes: [u8]) -> Line? {
     }
   }
 
-  var words = List<Text>(), comment = ""
+  var words = List<Text>(), first_comment_word = ""
   for word in unicode.words(text) {
     if word.starts_with("#") {
-      comment = word
+      first_comment_word = word
       break
     }
 
@@ -55,7 +55,7 @@ fn read_line(number: Int, bytes: [u8]) -> Line? {
     words.push(word)
   }
 
-  Line { number, keyword: try words.first(), values: copy words[1..], comment }
+  Line { number, keyword: try words.first(), values: copy words[1..], first_comment_word }
 }
 
 // Only some editors start a new line at these, so there's no telling whether one ends a comment.
