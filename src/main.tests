@@ -48,16 +48,30 @@ test "a schedule with nothing wrong exits with 0" {
   )
 }
 
-const example: [u8] = embed "../examples/retailer.jobs"
+const readme: Str = embed "../README.md"
+const first_example: Str = embed "../examples/invoices.jobs"
+const larger_example: Str = embed "../examples/retailer.jobs"
 
-test "the example's report ends as README.md shows" {
+// Sets the text off as README.md does, with a blank line on each side.
+fn as_block(text: Str) -> Text {
+  "\n\n" + text.lines().map(line => if line == "" { "\n" } else { "    {line}\n" }).join("") + "\n"
+}
+
+test "README.md shows the first example's whole file and whole report" {
+  outcome = check(first_example)
+  expect outcome.exit_code == 1 and outcome.stderr == ""
+  expect readme.contains(as_block(first_example))
+  expect readme.contains("report:{as_block(outcome.stdout)}Each finding")
+}
+
+test "the larger example has five findings, and ends with its early start" {
   ending = """
     invoices starts before sales-export has finished
       certain: 15 times, first on Mon 2027-03-15 05:00 New_York (09:00 UTC)
         sales-export starts then too, at 09:00 London, and takes 20m to 45m.
         Only while New_York is 4h behind London.
     """
-  outcome = check(example.utf8() else panic("it's text"))
+  outcome = check(larger_example)
   expect outcome.exit_code == 1 and outcome.stderr == ""
   expect outcome.stdout.starts_with("Checked 5 jobs from 2027-01-01 to 2027-12-31: 5 findings.")
   expect outcome.stdout.ends_with("\n\n{ending}\n")
