@@ -45,10 +45,10 @@ fn lost_written_days(due: Calendar, month: time.YearMonth) -> List<MissingDay> {
 // The rule for most jobs, which are due on each of their numbered days whatever its weekday.
 //
 // A run on the month's last day is as near to a lacking day as a run can be, so it makes up for
-// any. Otherwise 15-30/15 loses day 30, as 15,30 does. But 25-31 just means the rest of the month,
-// and
-// */10 starts again on the 1st if the next month is one of the job's, which is no later than the
-// lacking day would have been. So those two can only lose their first day.
+// any. Otherwise a step such as 15-30/15 loses day 30, as 15,30 does. But a range such as 25-31
+// just means the rest of the month. And a step such as */10 starts again on the 1st if the next
+// month is one of the job's, which is no later than the lacking day would have been. So those two
+// can only lose their first day.
 fn lost_by_number(due: Calendar, month: time.YearMonth) -> List<Int> {
   claim every number: Int {
     result.has(number) == truth.loses_by_number(due, month, number)
