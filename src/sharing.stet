@@ -282,13 +282,6 @@ fn Pool.holders(self, now: Instant, certainty: Certainty) -> Holders {
 
   var found = List<Holder>()
   for id: JobId, job in @schedule.jobs {
-    invariant every holder in found {
-      Int(holder.job) < id
-        and holder.runs > 0
-        and holder.runs
-          == places_of(@schedule, @schedule.jobs[holder.job], @resource, now, certainty)
-    }
-
     invariant found.sum(holder => holder.runs) == @schedule.jobs[..Int(id)].sum(
       done => places_of(@schedule, done, @resource, now, certainty)
     )

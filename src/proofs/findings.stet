@@ -7,6 +7,7 @@ proof fn a_clash_is_of_real_runs(schedule: Plan, clash: Clash, paused: JobId) {
   require Int(paused) < schedule.jobs.size, schedule.jobs[paused].is_paused
   claim clash.job != paused and (clash.other != paused or clash.cause is :input_missing(_))
 
+  // Whichever tally it has begins with a real run, and a paused job has none.
   if clash.tallies.certain is some(tally) {
     prove truth.starts_at(schedule, clash.job, tally.first)
   } else if clash.tallies.possible is some(tally) {
