@@ -89,7 +89,7 @@ spec fn Pair.subject(self, cause: Cause) -> Subject { Subject { job: @job, other
 fn Pair.clash_on_resource(self) -> Bool {
   claim result == truth.clash_on_resource(@schedule, @job, @other)
 
-  not @schedule.jobs[@job].resources_clashing_with(@schedule.jobs[@other]).is_empty()
+  @schedule.jobs[@job].clashes_with(@schedule.jobs[@other])
 }
 
 fn Pair.starts_during(self, timetables: Timetables, cause: Cause) -> List<Occurrence> {

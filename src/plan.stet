@@ -161,7 +161,16 @@ pub fn Job.resources(self) -> [Resource] {
 
 // Returns this job's resources that the other job can't have at the same time.
 pub fn Job.resources_clashing_with(self, other: Job) -> List<Resource> {
-  @resources().filter(ours => other.resources().any(theirs => ours.clashes_with(theirs)))
+  @resources().filter(ours => other.clashes_over(ours))
+}
+
+pub fn Job.clashes_with(self, other: Job) -> Bool {
+  @resources().any(ours => other.clashes_over(ours))
+}
+
+// Says whether this job can't run while another has `resource`.
+fn Job.clashes_over(self, resource: Resource) -> Bool {
+  @resources().any(ours => ours.clashes_with(resource))
 }
 
 fn Resource.clashes_with(self, other: Resource) -> Bool {
