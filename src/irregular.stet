@@ -204,6 +204,11 @@ fn at_month_ends(job: JobId, due: Calendar, dates: [time.Date]) -> List<Irregula
             or dates[..index].any(done => ends_without(done, due, known)))
       }
 
+      // Without this step, the proof needs the longer search.
+      spec months_before = dates[..index].count(done => ends_without(done, due, day))
+      prove due.times.size * dates[..index + 1].count(done => ends_without(done, due, day))
+        == due.times.size * months_before + due.times.size
+
       edit found =
         by_day.get_or_insert(day, Irregularity { job, cause: :missing_day(day, month), count: 0 })
       found.count += due.times.size
